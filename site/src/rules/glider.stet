@@ -1,0 +1,72 @@
+// How a carpet moves through the air. It's all in whole numbers, so that a flight which has been
+// verified once goes the same way in every browser.
+import ./carpet { Motif }
+
+pub const ticks_per_second = 60
+
+// Lengths are in thousandths of a span, and a span is about a pixel. Speeds are per tick.
+pub const span = 1000
+pub const cruising_speed = 2500
+
+// Above this height the air is too thin to hold a carpet up, so lift can't be hoarded.
+pub const thin_air = 540 * span
+
+const bird_lift = 560
+const arrow_thrust = 460
+pub const ward_ticks = 11
+
+// Each tick, a speed closes this fraction of the gap to the speed that the air would give it.
+const speed_easing = 40
+const climb_easing = 24
+
+pub data Wind { forward: Int = 0, upward: Int = 0 }
+
+// `shelter` is the number of ticks for which the wind can't reach it.
+pub data Glider { x: Int, y: Int, speed: Int = cruising_speed, climb: Int = 0, shelter: Int = 0 }
+
+// How fast a carpet of this many knots sinks in still air.
+pub fn sink_rate(area: Size) -> Int {
+  claim result > 0
+
+  220 + 30_000 / (area + 12)
+}
+
+// The glider once it has had the magic of one knot.
+pub fn Glider.given(self, motif: Motif) -> Glider {
+  claim result.climb == @climb + (if motif == :bird { bird_lift } else { 0 })
+  claim result.speed == @speed + (if motif == :arrow { arrow_thrust } else { 0 })
+  claim result.shelter == @shelter + (if motif == :ward { ward_ticks } else { 0 })
+  claim result.x == @x and result.y == @y
+
+  match motif {
+    :bird => Glider { ..self, climb: @climb + bird_lift }
+    :arrow => Glider { ..self, speed: @speed + arrow_thrust }
+    :ward => Glider { ..self, shelter: @shelter + ward_ticks }
+    :plain => self
+  }
+}
+
+// The glider one tick later, on a carpet of this area.
+pub fn Glider.drifted(self, wind: Wind, area: Size) -> Glider {
+  claim result.shelter == max(@shelter - 1, 0)
+
+  felt = if @shelter > 0 { Wind {} } else { wind }
+  thinness = max(@y - thin_air, 0) / 16
+  speed = eased(@speed, cruising_speed + felt.forward, speed_easing)
+  climb = eased(@climb, felt.upward - sink_rate(area) - thinness, climb_easing)
+  Glider { x: @x + speed, y: @y + climb, speed, climb, shelter: max(@shelter - 1, 0) }
+}
+
+fn eased(value: Int, target: Int, easing: Int) -> Int { value + (target - value) / easing }
+
+pub proof fn more_carpet_never_glides_worse(glider: Glider, wind: Wind, less: Size, more: Size) {
+  require less <= more
+  claim sink_rate(more) <= sink_rate(less)
+  claim glider.drifted(wind, more).y >= glider.drifted(wind, less).y
+  claim glider.drifted(wind, more).x == glider.drifted(wind, less).x
+}
+
+pub proof fn shelter_keeps_out_any_wind(glider: Glider, wind: Wind, area: Size) {
+  require glider.shelter > 0
+  claim glider.drifted(wind, area) == glider.drifted(Wind {}, area)
+}
