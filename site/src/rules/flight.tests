@@ -1,0 +1,37 @@
+import ./samples { feature, flats }
+
+const hands_off = List.filled(3000, false)
+
+test "holding the button undoes a knot every fourth tick" {
+  flight = replay(flats(9000), [:bird, :ward, :arrow], List.filled(6, true))
+  expect flight.route.map(point => point.knot?.name else "-")
+    == ["bird", "-", "-", "-", "ward", "-"]
+  expect flight.glider.shelter == 9
+}
+
+test "however the button is pressed, the route spends the knots in order" (
+  knots: List<Motif>,
+  pulls: List<Bool>,
+) {
+  flight = replay(flats(9000), knots, pulls)
+  expect flight.route.filter_map(point => point.knot) == knots[..knots.size - flight.carpet.area()]
+  expect flight.spent.size <= pulls.size.ceil_div(4)
+}
+
+test "a whole carpet glides to a garden that a scrap falls short of" {
+  expect replay(flats(1200), List.filled(250, Motif.plain), hands_off).ending == Ending.landed
+  expect replay(flats(1200), List.filled(50, Motif.plain), hands_off).ending == Ending.fell_short
+}
+
+test "wards get through a squall only if they're saved for it" {
+  land = flats(1000, features: [feature(:squall, 500, 800)])
+  knots = List.filled(15, Motif.ward) + List.filled(200, Motif.plain)
+  pull = List.filled(60, true)
+  expect replay(land, knots, List.filled(195, false) + pull + hands_off).ending == Ending.landed
+  expect replay(land, knots, pull + hands_off).ending == Ending.fell_short
+}
+
+test "pulling after the flight has ended changes nothing" {
+  ended = replay(flats(9000), [:bird], hands_off)
+  expect replay(flats(9000), [:bird], hands_off + [true, true]) == ended
+}
