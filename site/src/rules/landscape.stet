@@ -9,6 +9,9 @@ pub const post_gap = 20 * span
 pub const isle_tip = 290 * span
 pub const isle_top = 490 * span
 
+// The air over the garden slows a carpet and sets it down.
+const garden_air = Wind { forward: -1100, upward: -1300 }
+
 // `answer` is the motif that gets a carpet past it.
 pub table Kind | title: Str      | answer: Motif? | wind: Wind {
   cliff        | "Cliff"         | Motif.bird     | Wind {}
@@ -45,6 +48,7 @@ pub fn Landscape.feature_ahead(self, x: Int) -> Feature? {
 }
 
 pub fn Landscape.wind_at(self, x: Int) -> Wind {
+  if x >= @garden { return garden_air }
   feature = @feature_at(x) else return Wind {}
   feature.kind.wind
 }

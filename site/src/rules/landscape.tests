@@ -9,6 +9,7 @@ test "the ground slopes between its posts, and is level beyond them" {
 test "a wind blows from the start of its feature until just before the end" {
   land = flats(900, features: [feature(:squall, 100, 200)])
   expect [99, 100, 199, 200].map(x => land.wind_at(x * span).upward) == [0, -3400, -3400, 0]
+  expect [899, 900].map(x => land.wind_at(x * span).upward) == [0, -1300]
 }
 
 test "the ending depends on what was touched" {

@@ -18,7 +18,8 @@ pub fn lay_out(kinds: [Kind], edit rng: Rng) -> Landscape {
     if kind == :cliff { survey.add_slope(rng.between(120, 160), 240) }
   }
 
-  survey.add_slope(garden_level, 360)
+  survey.add_dunes(240, edit rng)
+  survey.add_slope(garden_level, 200)
   Landscape { posts: survey.posts, features: survey.features, garden: survey.end() }
 }
 

@@ -1,0 +1,48 @@
+// A course is a landscape, a pattern, and a flight which shows that the one can be crossed on the
+// other.
+import random
+import ./carpet { Motif }
+import ./flight { Flight, replay }
+import ./landscape { Ending, Landscape }
+import ./skies { SkyNumber, sky_of }
+import ./survey
+import ./weaver { Draft }
+
+const landscapes_to_try = 40
+const fewest_rows = 24
+const most_rows = 64
+
+// Other files can't build or change one, so the page can only ever offer a verified course.
+pub type Course {
+  pub readonly land: Landscape,
+  pub readonly knots: List<Motif>,
+  pub readonly pulls: List<Bool>,
+  pub readonly weavers_flight: Flight,
+}
+  claim @weavers_flight == replay(@land, @knots, @pulls)
+  claim @weavers_flight.ending == Ending.landed
+
+// Flies the draft by the same rules as a player's flight, and accepts it only if it lands.
+pub fn verified(land: Landscape, draft: Draft) -> Course? {
+  claim (result is not none) == (replay(land, draft.knots, draft.pulls).ending == Ending.landed)
+  claim if result is some(course) { course.land == land and course.knots == draft.knots }
+
+  weavers_flight = replay(land, draft.knots, draft.pulls)
+  if weavers_flight.ending != Ending.landed { return none }
+  Course { land, knots: draft.knots, pulls: draft.pulls, weavers_flight }
+}
+
+// Weaves the shortest carpet that the weaver can land. If there's none, she tries other ground.
+pub fn weave(number: SkyNumber) -> Course {
+  sky = sky_of(number)
+  var rng = random.new(number)
+  for _ in 0..landscapes_to_try {
+    land = survey.lay_out(sky.features, edit rng)
+    for rows in fewest_rows..=most_rows by 4 {
+      draft = weaver.propose(land, rows, sky.decoys, edit rng) else continue
+      if verified(land, draft) is some(course) { return course }
+    }
+  }
+
+  panic("every sky can be woven, as course.tests shows by weaving them all")
+}
