@@ -1,0 +1,72 @@
+// Someone's try at a course, and how it's judged.
+import ./course { Course }
+import ./flight { Flight }
+import ./glider { Glider, span }
+import ./landscape { Ending }
+
+pub const lantern_count = 8
+const lantern_reach = 55 * span
+
+// `lit_at` is the tick in which the carpet first came near it.
+pub data Lantern { x: Int, y: Int, lit_at: Int? = none }
+
+fn Lantern.is_near(self, glider: Glider) -> Bool {
+  (@x - glider.x).abs() <= lantern_reach / 2 and (@y - glider.y).abs() <= lantern_reach
+}
+
+pub table Seal | title: Str {
+  landing      | "Land in the garden"
+  lanterns     | "Light every lantern"
+  thrift       | "Keep as much as the weaver"
+}
+
+pub type Attempt {
+  pub readonly course: Frozen<Course>,
+  pub readonly flight: Flight,
+  pub readonly lanterns: List<Lantern>,
+}
+  // The carpet that's flown is the one that was verified.
+  claim @flight.carpet.knots == @course.knots
+
+pub fn Attempt.new(course: Frozen<Course>) -> Attempt {
+  Attempt { course, flight: Flight(course.knots), lanterns: hang_lanterns(course) }
+}
+
+// The lanterns are evenly spaced along the weaver's route, so they show a way through.
+fn hang_lanterns(course: Course) -> List<Lantern> {
+  List.filled_by(lantern_count, index => {
+    x = course.land.garden * (index + 1) / (lantern_count + 1)
+    point = course.weavers_flight.route.first_where(point => point.x >= x)
+      else panic("the weaver's route reaches the garden")
+    Lantern { x: point.x, y: point.y }
+  })
+}
+
+pub fn Attempt.step(edit self, is_pulling: Bool) {
+  @flight.step(@course.land, is_pulling)
+  for edit lantern in @lanterns {
+    if lantern.lit_at is none and lantern.is_near(@flight.glider) {
+      lantern.lit_at = @flight.ticks()
+    }
+  }
+}
+
+pub fn Attempt.lanterns_lit(self) -> Int { @lanterns.count(lantern => lantern.lit_at is not none) }
+
+// How much of the way to the garden has been flown. It's rounded down, so 100 means that it's
+// there.
+pub fn Attempt.percent_flown(self) -> Int { min(100 * @flight.glider.x / @course.land.garden, 100) }
+
+pub fn Attempt.has_earned(self, seal: Seal) -> Bool {
+  // Crashing early, with the carpet still whole, earns nothing.
+  claim if result { @flight.ending == Ending.landed }
+
+  if @flight.ending != Ending.landed { return false }
+  match seal {
+    :landing => true
+    :lanterns => @lanterns_lit() == lantern_count
+    :thrift => @flight.carpet.area() >= @course.weavers_flight.carpet.area()
+  }
+}
+
+pub fn Attempt.seal_count(self) -> Int { Seal.all.count(seal => @has_earned(seal)) }
