@@ -1,0 +1,85 @@
+// The state of the game that's being played, and the clock that drives it.
+import ./rules/attempt { Attempt }
+import ./rules/course { weave }
+import ./rules/glider { ticks_per_second }
+import ./rules/skies { SkyNumber, sky_of }
+
+const tick_ms = 1000.0 / F64(ticks_per_second)
+
+// After a longer stall than this, the flight loses time and doesn't jump ahead.
+const longest_frame_ms = 250.0
+
+pub type Phase = ready | flying | paused | down
+
+// The thread can be held by several things at once, and is pulled until they've all let go.
+pub type Grip = key(Text) | pointer(Int)
+
+pub var number: SkyNumber = 1
+pub live sky = sky_of(@number)
+pub var attempt = Attempt(Frozen.of(weave(@number)))
+pub var phase = Phase.ready
+
+var grips = Set<Grip>()
+pub live is_pulling = @grips.size > 0
+
+// A tap can be over before the next tick, and should still pull.
+var was_tapped = false
+
+pub fn take_off() {
+  @attempt = Attempt(@attempt.course)
+  let_go_of_all()
+  @phase = :flying
+}
+
+pub fn grip(grip: Grip) {
+  if @phase != :flying { return }
+  @grips.add(grip)
+  @was_tapped = true
+}
+
+pub fn let_go(grip: Grip) { @grips.swap_remove(grip) }
+
+fn let_go_of_all() {
+  @grips = Set<Grip>()
+  @was_tapped = false
+}
+
+pub fn pause() {
+  if @phase == :flying { @phase = :paused }
+  let_go_of_all()
+}
+
+pub fn resume() {
+  if @phase == :paused { @phase = :flying }
+}
+
+task fly {
+  run while @phase == :flying
+
+  var last_frame = await Window.next_frame(), unspent_ms = 0.0
+  while @attempt.flight.ending is none {
+    now = await Window.next_frame()
+    unspent_ms += min(now - last_frame, longest_frame_ms)
+    last_frame = now
+    while unspent_ms >= tick_ms and @attempt.flight.ending is none {
+      unspent_ms -= tick_ms
+      tick()
+    }
+  }
+
+  let_go_of_all()
+  @phase = :down
+}
+
+fn tick() {
+  @attempt.step(@is_pulling or @was_tapped)
+  @was_tapped = false
+}
+
+// A key that's let go in another window is never reported, and nobody is watching the carpet.
+task pause_when_left {
+  loop {
+    await Window.wait_for(["blur", "visibilitychange"])
+    pause()
+  }
+}
