@@ -1,11 +1,15 @@
 // One frame of the flight, from back to front.
 import browser
 import ../rules/attempt { Attempt }
+import ../rules/landscape { Feature, Landscape }
 import ./backdrop
 import ./ground
+import ./landmarks
 import ./pen { Sheet, spans }
 import ./rider
 import ./shot { Hour, Shot }
+import ./trail
+import ./weather
 
 // Whatever the window's shape, this many spans are in view.
 const least_height = 680.0
@@ -17,8 +21,35 @@ const rider_place = 0.22
 pub fn draw(sheet: Sheet, attempt: Attempt, hour: Hour, is_pulling: Bool, seconds: F64) {
   shot = aim(sheet, spans(attempt.flight.glider.x), hour, seconds)
   backdrop.draw(shot)
-  ground.draw(shot, attempt.course.land)
+  draw_landscape(shot, attempt.course.land)
+  for lantern in attempt.lanterns { trail.draw_lantern(shot, lantern, attempt.flight.ticks()) }
+  trail.draw_thread(shot.pen, attempt.flight.route, 2.6, 3.0)
   rider.draw(shot, attempt.flight, is_pulling)
+}
+
+fn draw_landscape(shot: Shot, land: Landscape) {
+  in_view = land.features.filter(feature => shot.shows(spans(feature.from), spans(feature.to)))
+  (garden, garden_level) = (spans(land.garden), spans(land.ground_at(land.garden)))
+  if shot.shows(0.0, 0.0) { landmarks.draw_workshop(shot) }
+  landmarks.draw_palaces(shot, garden, garden_level)
+  landmarks.draw_palms(shot, land)
+  for feature in in_view { draw_feature(shot, feature) }
+  ground.draw(shot, land)
+  landmarks.draw_lawn(shot, garden, garden_level)
+  for lake in in_view.filter(feature => feature.kind == :headwind) {
+    landmarks.draw_lake(shot, spans(lake.from), spans(lake.to), spans(land.ground_at(lake.from)))
+  }
+}
+
+fn draw_feature(shot: Shot, feature: Feature) {
+  (from, to) = (spans(feature.from), spans(feature.to))
+  match feature.kind {
+    :squall => weather.draw_squall(shot, from, to)
+    :headwind => weather.draw_headwind(shot, from, to)
+    :thermal => weather.draw_thermal(shot, from, to)
+    :isle => landmarks.draw_isle(shot, from, to)
+    :cliff => {}  // It's part of the ground.
+  }
 }
 
 fn aim(sheet: Sheet, rider_x: F64, hour: Hour, seconds: F64) -> Shot {
