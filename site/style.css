@@ -12,12 +12,14 @@
   --faded: #c3b4d2;
 }
 
-body { background: var(--night); color: var(--ivory) }
+body { background: var(--night) }
 
 main {
   display: grid;
   grid-template: auto minmax(0, 1fr) auto / minmax(0, 1fr);
   height: 100dvh;
+  background: var(--night);
+  color: var(--ivory);
   outline: none;
 }
 

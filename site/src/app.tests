@@ -1,16 +1,82 @@
-import test_tabs { css, open_tab, wait }
+import test_tabs { BrowserTab, css, wait }
+import ./playing { in_the_air, open_game, pull_for, reading }
 
 with test_tabs
 
-test "holding Space unravels the carpet, and letting go stops it" {
-  tab = open_tab("/")
-  tab.set_frame_rate(10)
-  tab.click("Take off")
+test "holding Space unravels the carpet and worsens its glide, and letting go stops that" {
+  tab = in_the_air()
+  expect reading(tab, ".gauges dd") == "8 rows of birds | Cliff: birds | 24 of 24 rows | 5.6 to 1"
+  pull_for(tab, 1s)
+  wait(400ms)
+  expect reading(tab, ".gauges dd") == "5 rows of birds | Cliff: birds | 21 of 24 rows | 5.3 to 1"
+}
+
+test "the button and the sky pull too, until the pointer is let go anywhere" {
+  tab = in_the_air()
+  tab.point_at(css(each(".pull", ".sky")), 40.0, 20.0)
+  tab.pointer_down()
   wait(1s)
-  expect tab.texts(css(".knots")) == ["120 knots"]
+  tab.point_at(css("h1"), 5.0, 5.0)
+  tab.pointer_up()
+  wait(1s)
+  expect reading(tab, ".left") == "21 of 24 rows"
+}
+
+test "a tap between two frames pulls one knot" {
+  tab = in_the_air()
+  tab.press("space")
+  wait(1s)
+  expect reading(tab, ".left") == "23.8 of 24 rows"
+}
+
+test "the thread is pulled until both the key and the pointer have let go" {
+  tab = in_the_air()
+  tab.key_down("space")
+  tab.click("Hold to pull")
+  wait(1s)
+  expect reading(tab, ".left") == "21 of 24 rows"
+}
+
+test "the press that takes off costs no carpet, however long it's held" {
+  tab = open_game()
+  tab.focus("Hold to pull")
+  tab.key_down("space")
+  tab.key_repeat("space")
+  wait(1s)
+  expect not tab.is_visible("Take off") and reading(tab, ".left") == "24 of 24 rows"
+}
+
+test "leaving the tab in the middle of a pull pauses the flight, and lets go" {
+  tab = in_the_air()
   tab.key_down("space")
   wait(1s)
-  tab.key_up("space")
+  tab.hide()
+  wait(1m)
+  tab.show()
+  tab.click("Fly on")
   wait(1s)
-  expect tab.texts(css(".knots")) == ["105 knots"]
+  expect reading(tab, ".left") == "21 of 24 rows"
+}
+
+// The first carpet's 24 rows are centered, and each knot is 26 pixels wide.
+fn knot_seen(tab: BrowserTab, row: Int, column: Int) -> Text {
+  middle = tab.bounding_box(css(".pattern")).width / 2.0
+  color =
+    tab.color_at(css(".pattern"), middle + F64(row - 12) * 26.0 + 22.0, F64(column) * 26.0 + 35.0)
+  if color.a < 200 { return "gone" }
+  if color.r > color.b {
+    return if color.g > 140 { "plain" } else { "arrow" }
+  }
+
+  if color.g > color.r { "bird" } else { "ward" }
+}
+
+test "the pattern shows each row's motif, and loses its knots in weaving order" {
+  tab = in_the_air()
+  expect [0, 7, 8, 11, 12].map(row => knot_seen(tab, row, 2))
+    == ["bird", "bird", "plain", "arrow", "ward"]
+  pull_for(tab, 400ms)
+  expect knot_seen(tab, 0, 0) == "gone"
+  expect [0, 1, 2, 3, 4].map(column => knot_seen(tab, 1, column))
+    == ["bird", "bird", "bird", "bird", "gone"]
 }

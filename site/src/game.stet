@@ -31,10 +31,27 @@ pub fn take_off() {
   @phase = :flying
 }
 
-pub fn grip(grip: Grip) {
-  if @phase != :flying { return }
-  @grips.add(grip)
-  @was_tapped = true
+pub fn press_pointer(event: PointerEvent) {
+  if event.button == 0 { press(:pointer(event.id)) }
+}
+
+pub fn press_key(event: KeyEvent) {
+  event.prevent_default()
+  event.stop_propagation()
+  if not event.repeat { press(:key(event.key)) }
+}
+
+// The press that starts a flight doesn't pull, so it costs no carpet.
+fn press(grip: Grip) {
+  match @phase {
+    :ready => take_off()
+    :paused => resume()
+    :flying => {
+      @grips.add(grip)
+      @was_tapped = true
+    }
+    :down => {}
+  }
 }
 
 pub fn let_go(grip: Grip) { @grips.swap_remove(grip) }

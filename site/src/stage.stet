@@ -1,6 +1,7 @@
 // The sky, and what's laid over it.
 import browser
 import ./game
+import ./motion
 import ./paint/pen { fresh_sheet }
 import ./paint/scene
 import ./paint/shot { hour_of }
@@ -12,6 +13,11 @@ pub view Stage() {
       role="img"
       aria-label="The carpet and the sky ahead"
       on.mount={await paint_sky(element)}
+      on.pointerdown={game.press_pointer(event)}
+      on.pointermove={}
+      on.pointerup={game.let_go(:pointer(event.id))}
+      on.pointercancel={game.let_go(:pointer(event.id))}
+      on.contextmenu.prevent={}
     ></canvas>
     match game.phase {
       :ready | :down => <Briefing/>
@@ -23,9 +29,9 @@ pub view Stage() {
 
 fn paint_sky(canvas: HTMLCanvasElement) {
   loop {
-    now = await Window.next_frame()
+    seconds = await motion.next_frame()
     sheet = fresh_sheet(canvas) else continue
-    scene.draw(sheet, game.attempt, hour_of(game.number), game.is_pulling, now / 1000.0)
+    scene.draw(sheet, game.attempt, hour_of(game.number), game.is_pulling, seconds)
   }
 }
 
@@ -35,6 +41,7 @@ view Briefing() {
     <h2>{game.sky.name}</h2>
     <p>{game.sky.advice}</p>
     <button class="primary" autofocus on.click={game.take_off()}>"Take off"</button>
+    <small>"In the air, hold " <kbd>"Space"</kbd> " or press the sky to unravel the carpet."</small>
   </div>
 }
 
