@@ -5,7 +5,7 @@
 :root {
   --font-heading: "Iowan Old Style", "Palatino Linotype", Palatino, Georgia, serif;
   --night: #171029;
-  --panel: #221838;
+  --panel: #291d44;
   --line: #f0b94d40;
   --gold: #f0b94d;
   --ivory: #fbf0d8;
@@ -25,5 +25,18 @@ main {
 
 main > header { display: flex; align-items: center; gap: 0.25rem; padding: 0.4rem 1rem }
 h1 { margin: 0 auto 0 0; color: var(--gold); font-size: 1.4rem; font-style: italic; white-space: nowrap }
-h2 { font-size: 1.8rem; line-height: 1.1 }
+h2 { font-family: var(--font-heading); font-size: 1.8rem; line-height: 1.1 }
 .eyebrow { color: var(--gold); font-size: 0.72rem; letter-spacing: 0.14em; text-transform: uppercase }
+
+dialog {
+  max-width: none;
+  max-height: calc(100dvh - 1.5rem);
+  margin: auto;
+  border: 1px solid var(--line);
+  border-radius: 0.9rem;
+  background: var(--panel);
+  color: var(--ivory);
+}
+
+dialog::backdrop { background: #0d081a90 }
+dialog footer { display: flex; flex-flow: row wrap; justify-content: center; gap: 0.5rem }

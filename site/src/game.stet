@@ -9,7 +9,8 @@ const tick_ms = 1000.0 / F64(ticks_per_second)
 // After a longer stall than this, the flight loses time and doesn't jump ahead.
 const longest_frame_ms = 250.0
 
-pub type Phase = ready | flying | paused | down
+// A flight stays `down` for a moment, to show where it ended, before it's `reported`.
+pub type Phase = ready | flying | paused | down | reported
 
 // The thread can be held by several things at once, and is pulled until they've all let go.
 pub type Grip = key(Text) | pointer(Int)
@@ -25,10 +26,14 @@ pub live is_pulling = @grips.size > 0
 // A tap can be over before the next tick, and should still pull.
 var was_tapped = false
 
-pub fn take_off() {
+pub fn start_over() {
   @attempt = Attempt(@attempt.course)
   let_go_of_all()
-  @phase = :flying
+  @phase = :ready
+}
+
+pub fn fly_on() {
+  if @phase is :ready | :paused { @phase = :flying }
 }
 
 pub fn press_pointer(event: PointerEvent) {
@@ -44,13 +49,12 @@ pub fn press_key(event: KeyEvent) {
 // The press that starts a flight doesn't pull, so it costs no carpet.
 fn press(grip: Grip) {
   match @phase {
-    :ready => take_off()
-    :paused => resume()
+    :ready | :paused => fly_on()
     :flying => {
       @grips.add(grip)
       @was_tapped = true
     }
-    :down => {}
+    :down | :reported => {}
   }
 }
 
@@ -64,10 +68,6 @@ fn let_go_of_all() {
 pub fn pause() {
   if @phase == :flying { @phase = :paused }
   let_go_of_all()
-}
-
-pub fn resume() {
-  if @phase == :paused { @phase = :flying }
 }
 
 task fly {
@@ -91,6 +91,13 @@ task fly {
 fn tick() {
   @attempt.step(@is_pulling or @was_tapped)
   @was_tapped = false
+}
+
+task report_after_a_moment {
+  run while @phase == :down
+
+  await sleep(1s)
+  @phase = :reported
 }
 
 // A key that's let go in another window is never reported, and nobody is watching the carpet.

@@ -23,3 +23,21 @@ pub fn pull_for(tab: BrowserTab, time: Duration) {
 }
 
 pub fn reading(tab: BrowserTab, selector: Str) -> Text { tab.texts(css(selector)).join(" | ") }
+
+pub fn wait_for_report(tab: BrowserTab) {
+  for _ in 0..90 {
+    if tab.is_visible(css(".report")) { break }
+    wait(1s)
+  }
+
+  wait(400ms)
+}
+
+// Spends 21 knots on the first sky's first cliff, and 18 on its second.
+pub fn land_the_first_sky(tab: BrowserTab) {
+  wait(2s)
+  pull_for(tab, 1400ms)
+  wait(8800ms)
+  pull_for(tab, 1200ms)
+  wait_for_report(tab)
+}

@@ -1,22 +1,40 @@
-.stage { position: relative; display: grid; place-items: center; min-height: 0 }
+.stage { position: relative; display: grid; place-items: start; padding: 0.75rem; min-height: 0 }
 .sky { position: absolute; inset: 0; width: 100%; height: 100%; touch-action: none; cursor: pointer }
+
+.progress {
+  position: absolute;
+  top: 0.6rem;
+  right: 0.75rem;
+  width: min(24rem, 100% - 1.5rem);
+  height: clamp(24px, 6dvh, 48px);
+  border-radius: 0.5rem;
+  opacity: 0.9;
+  pointer-events: none;
+}
 
 .notice {
   position: relative;
   display: grid;
-  gap: 0.6rem;
-  width: min(25rem, 100% - 1.5rem);
-  padding: 1.25rem 1.5rem;
+  grid-template-columns: auto 1fr;
+  align-items: center;
+  gap: 0.4rem 0.9rem;
+  width: min(32rem, 100%);
+  padding: 1rem 1.25rem;
   border: 1px solid var(--line);
   border-radius: 0.9rem;
   background: #171029e6;
   box-shadow: 0 1rem 3rem #0006;
-  text-align: center;
 }
 
+.notice :is(h2, p) { grid-column: 1 / -1 }
+.notice button { margin-top: 0.3rem; padding-inline: 1.5rem; font-weight: 700 }
 small { color: var(--faded) }
 
+@media (max-width: 940px) {
+  .stage:has(.notice) .progress { top: auto; bottom: 0.4rem }
+}
+
 @media (max-height: 480px) {
-  .notice { gap: 0.25rem; padding: 0.5rem 1rem }
+  .notice { justify-self: end; row-gap: 0.1rem; padding: 0.5rem 1rem; font-size: 0.85rem }
   h2 { font-size: 1.2rem }
 }

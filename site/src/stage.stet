@@ -2,9 +2,11 @@
 import browser
 import ./game
 import ./motion
+import ./paint/map
 import ./paint/pen { fresh_sheet }
 import ./paint/scene
 import ./paint/shot { hour_of }
+import ./report { Report }
 
 pub view Stage() {
   <section class="stage">
@@ -19,10 +21,17 @@ pub view Stage() {
       on.pointercancel={game.let_go(:pointer(event.id))}
       on.contextmenu.prevent={}
     ></canvas>
+    <canvas
+      class="progress"
+      role="img"
+      aria-label="A map of the whole course"
+      on.mount={await paint_progress(element)}
+    ></canvas>
     match game.phase {
-      :ready | :down => <Briefing/>
+      :ready => <Briefing/>
       :paused => <Paused/>
-      :flying => {}
+      :flying | :down => {}
+      :reported => if game.attempt.flight.ending is some(ending) { <Report ending={ending}/> }
     }
   </section>
 }
@@ -35,12 +44,20 @@ fn paint_sky(canvas: HTMLCanvasElement) {
   }
 }
 
+fn paint_progress(canvas: HTMLCanvasElement) {
+  loop {
+    _ = await Window.next_frame()
+    sheet = fresh_sheet(canvas) else continue
+    map.draw_progress(sheet, game.attempt)
+  }
+}
+
 view Briefing() {
   <div class="notice">
     <p class="eyebrow">"Test flight {game.number}"</p>
     <h2>{game.sky.name}</h2>
     <p>{game.sky.advice}</p>
-    <button class="primary" autofocus on.click={game.take_off()}>"Take off"</button>
+    <button class="primary" autofocus on.click={game.fly_on()}>"Take off"</button>
     <small>"In the air, hold " <kbd>"Space"</kbd> " or press the sky to unravel the carpet."</small>
   </div>
 }
@@ -48,6 +65,6 @@ view Briefing() {
 view Paused() {
   <div class="notice">
     <h2>"Paused"</h2>
-    <button class="primary" autofocus on.click={game.resume()}>"Fly on"</button>
+    <button class="primary" autofocus on.click={game.fly_on()}>"Fly on"</button>
   </div>
 }

@@ -1,7 +1,8 @@
 // How the page puts a flight into words.
-import ./rules/attempt { Attempt }
+import ./rules/attempt { Attempt, Seal, lantern_count }
 import ./rules/carpet { Carpet, knots_per_row }
-import ./rules/glider { cruising_speed, sink_rate, thin_air }
+import ./rules/glider { cruising_speed, sink_rate, thin_air, ticks_per_second }
+import ./rules/landscape { Ending }
 
 // The page counts in rows, since to a player "knots" are the motif that gives shelter.
 fn in_rows(knots: Int) -> Text {
@@ -29,6 +30,41 @@ pub fn outlook(attempt: Attempt) -> Text {
   if glider.y > thin_air { return "Thin air: too high" }
   feature = attempt.course.land.feature_ahead(glider.x) else return "Garden: glide in"
   "{feature.kind.title}: {feature.kind.answer?.plural else "glide"}"
+}
+
+pub table headline(ending: Ending) -> Str {
+  :landed     => "Safely down in the garden"
+  :fell_short => "Down in the sand"
+  :splashed   => "Into the lake"
+  :hit_cliff  => "Stopped by a cliff"
+  :hit_isle   => "Snagged on a floating isle"
+}
+
+pub fn summary(attempt: Attempt) -> Text {
+  seconds = F64(attempt.flight.ticks()) / F64(ticks_per_second)
+  "{seconds.to_fixed(1)} seconds in the air. {remark(attempt)}"
+}
+
+// What to try next time.
+fn remark(attempt: Attempt) -> Text {
+  flight = attempt.flight
+  if attempt.seal_count() == Seal.all.size { return "Not a thread out of place." }
+  if flight.ending == Ending.landed { return "The carpet passes its test." }
+  if flight.ending == Ending.hit_isle { return "Keep your birds until you're past its tip." }
+  if flight.carpet.area() == 0 { return "With no carpet left, there's nothing to glide on." }
+  match attempt.course.land.feature_at(flight.glider.x)?.kind {
+    some(:headwind) => "Have arrows on the thread when you reach a lake."
+    some(:squall) => "Shelter doesn't last, so pull knots just before the rain."
+    else => "Birds take a moment to lift, so pull them in good time."
+  }
+}
+
+pub fn seal_detail(attempt: Attempt, seal: Seal) -> Text {
+  match seal {
+    :landing => "{attempt.percent_flown()}% of the way"
+    :lanterns => "{attempt.lanterns_lit()} of {lantern_count} lit"
+    :thrift => "She landed with {rows(attempt.course.weavers_flight.carpet.area())}"
+  }
 }
 
 expect [0, 3, 5, 12, 15].map(rows) == ["0 rows", "0.6 rows", "1 row", "2.4 rows", "3 rows"]

@@ -1,7 +1,7 @@
 import ../rules/carpet { Motif }
 
 // A motif is woven in `figure` on a field of two tones, and trails `thread` across the sky.
-pub data Dye { field: Text, deep_field: Text, figure: Text, thread: Text }
+pub data Dye { field: Literal, deep_field: Literal, figure: Literal, thread: Literal }
 
 pub table dye_of(motif: Motif) -> Dye {
   :bird  => Dye { field: "#14858c", deep_field: "#0f6f7a", figure: "#f4fbef", thread: "#4ff0e0" }

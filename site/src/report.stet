@@ -1,0 +1,102 @@
+// The landing report.
+import browser
+import icons { Icon }
+import widgets/dialog
+import ./game
+import ./paint/dyes { dye_of }
+import ./paint/map
+import ./paint/pen { fresh_sheet }
+import ./paint/rug
+import ./rules/attempt { Attempt, Seal }
+import ./rules/carpet { Motif }
+import ./rules/landscape { Ending }
+import ./words
+
+type Figure = scrap | route
+
+pub view Report(ending: Ending) {
+  <dialog.AlertDialog
+    class="report"
+    aria-label="Landing report"
+    on.close={game.start_over()}
+    // A key that's still held from the flight mustn't press a button here.
+    on.keydown={if event.repeat and event.key is " " | "Enter" { event.prevent_default() }}
+  >
+    <hgroup>
+      <p class="eyebrow">"Landing report · {game.sky.name}"</p>
+      <h2>{words.headline(ending)}</h2>
+      <p class="summary">{words.summary(game.attempt)}</p>
+    </hgroup>
+    <Seals attempt={game.attempt}/>
+    <Scrap/>
+    <Route/>
+    <footer>
+      <button class="primary" autofocus on.click={game.start_over()}>"Fly again"</button>
+    </footer>
+  </dialog.AlertDialog>
+}
+
+view Seals(attempt: Attempt) {
+  <ul class="seals">
+    for seal in Seal.all {
+      is_earned = attempt.has_earned(seal)
+      <li class.earned={is_earned}>
+        <span class="seal" role="img" aria-label={if is_earned { "Earned" } else { "Not earned" }}>
+          <Icon name={if is_earned { icons.check } else { icons.minus }}/>
+        </span>
+        <div><b>{seal.title}</b><small>{words.seal_detail(attempt, seal)}</small></div>
+      </li>
+    }
+  </ul>
+}
+
+view Scrap() {
+  <figure>
+    <figcaption>
+      <b>"The scrap"</b>
+      <span class="scrap-size">{words.rows_left(game.attempt.flight.carpet)}</span>
+    </figcaption>
+    <canvas
+      class="scrap"
+      role="img"
+      aria-label="What's left of the carpet"
+      on.mount={await paint(element, :scrap)}
+    ></canvas>
+  </figure>
+}
+
+view Route() {
+  <figure>
+    <figcaption>
+      <b>"The route"</b>
+      for motif in Motif.all {
+        knots = game.attempt.flight.spent.count(spent => spent == motif)
+        if knots > 0 {
+          <span class="spent" style.border-color={dye_of(motif).thread}>
+            "{words.rows(knots)} of {motif.plural}"
+          </span>
+        }
+      }
+      <span class="weavers">"the weaver's route"</span>
+    </figcaption>
+    <canvas
+      class="route"
+      role="img"
+      aria-label="A map of the route flown"
+      on.mount={await paint(element, :route)}
+    ></canvas>
+  </figure>
+}
+
+fn paint(canvas: HTMLCanvasElement, figure: Figure) {
+  loop {
+    _ = await Window.next_frame()
+    sheet = fresh_sheet(canvas) else continue
+    match figure {
+      :scrap => rug.draw_scrap(sheet, game.attempt.flight.carpet)
+      :route => map.draw_report(sheet, game.attempt)
+    }
+
+    await Window.wait_for(["resize"])
+  }
+}

@@ -1,0 +1,67 @@
+import test_tabs { BrowserTab, css, wait }
+import ./playing { in_the_air, land_the_first_sky, pull_for, reading, wait_for_report }
+
+with test_tabs
+
+// The first sky's map runs from -100 to 3,520 spans across, and is 640 spans high.
+fn map_color(tab: BrowserTab, x: F64, y: F64) -> Text {
+  box = tab.bounding_box(css(".route"))
+  color =
+    tab.color_at(css(".route"), box.width * (x + 100.0) / 3620.0, box.height * (1.0 - y / 640.0))
+  "#{color.r.hex(2)}{color.g.hex(2)}{color.b.hex(2)}"
+}
+
+// The scrap's 24 rows are centered, and each knot is 22 pixels wide.
+fn knots_in_scrap(tab: BrowserTab, row: Int) -> Int {
+  x = tab.bounding_box(css(".scrap")).width / 2.0 + F64(row - 12) * 22.0 + 16.0
+  [22.0, 44.0, 66.0, 88.0, 110.0].count(y => tab.color_at(css(".scrap"), x, y).a > 200)
+}
+
+test "a landing is reported with its seals, its scrap and its route" {
+  set_time_limit(120s)
+  tab = in_the_air()
+  land_the_first_sky(tab)
+  expect reading(tab, ".report h2") == "Safely down in the garden"
+  expect reading(tab, ".earned small") == "100% of the way | 8 of 8 lit | She landed with 16 rows"
+  expect reading(tab, ".scrap-size, .spent") == "16.2 of 24 rows | 7.8 rows of birds"
+  expect [6, 7, 8, 23].map(row => knots_in_scrap(tab, row)) == [0, 1, 5, 5]
+
+  // These are the first climb, the first cliff, the garden and the place where it landed.
+  seen = [(465.0, 300.0), (700.0, 250.0), (3000.0, 40.0), (3196.0, 90.0)].map(
+    ((x, y)) => map_color(tab, x, y)
+  )
+  expect seen == ["#4ff0e0", "#96604f", "#4a9e62", "#ffffff"]
+}
+
+test "a crash earns nothing, and the next flight has a whole carpet" {
+  tab = in_the_air()
+  pull_for(tab, 400ms)
+  wait_for_report(tab)
+
+  // The cliff's face is 600 of the 2,920 spans away, and a carpet cruises at 150 a second.
+  expect reading(tab, ".report h2") == "Stopped by a cliff"
+  expect reading(tab, ".summary").starts_with("4.0 seconds in the air.")
+  expect reading(tab, ".seals small") == "20% of the way | 0 of 8 lit | She landed with 16 rows"
+  expect tab.count(css(".earned")) == 0
+  expect map_color(tab, 465.0, 300.0) != "#4ff0e0"
+  if each(true, false) { tab.click("Fly again") } else { tab.press("escape") }
+  expect reading(tab, ".left") == "24 of 24 rows" and tab.is_visible("Take off")
+  tab.press("space")
+  expect not tab.is_visible("Take off")
+}
+
+test "a key that's held through a crash doesn't dismiss the report, or pull in the next flight" {
+  set_time_limit(120s)
+  tab = in_the_air()
+  tab.key_down("space")
+  wait_for_report(tab)
+  tab.key_repeat("space")
+  tab.key_up("space")
+  expect reading(tab, ".scrap-size") == "0 of 24 rows"
+  expect reading(tab, ".spent")
+    == "15 rows of birds | 4 rows of arrows | 2 rows of knots | 3 rows of plain wool"
+  tab.click("Fly again")
+  tab.click("Take off")
+  wait(1s)
+  expect reading(tab, ".left") == "24 of 24 rows"
+}
