@@ -1,13 +1,32 @@
 import browser
+import icons { Icon }
+import ./atlas { Atlas }
 import ./game
 import ./loom { Loom }
 import ./stage { Stage }
 
+var shows_atlas = false
+
+fn open_atlas() {
+  game.pause()
+  @shows_atlas = true
+}
+
+// The focus goes to the button that flies, so that Space doesn't open the dialog again.
+fn close_atlas() {
+  @shows_atlas = false
+  Window.focus("fly")
+}
+
 view Page() {
   <main class="dark" on.keydown={press_key(event)} on.keyup={game.let_go(:key(event.key))}>
-    <header><h1>"Flying on Loose Threads"</h1></header>
+    <header>
+      <h1>"Flying on Loose Threads"</h1>
+      <button class="ghost" on.click={open_atlas()}><Icon name={icons.map}/>"Skies"</button>
+    </header>
     <Stage/>
     <Loom/>
+    if @shows_atlas { <Atlas on.close={close_atlas()}/> }
   </main>
 }
 

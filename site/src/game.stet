@@ -1,4 +1,6 @@
 // The state of the game that's being played, and the clock that drives it.
+import router
+import ./logbook
 import ./rules/attempt { Attempt }
 import ./rules/course { weave }
 import ./rules/glider { ticks_per_second }
@@ -15,7 +17,7 @@ pub type Phase = ready | flying | paused | down | reported
 // The thread can be held by several things at once, and is pulled until they've all let go.
 pub type Grip = key(Text) | pointer(Int)
 
-pub var number: SkyNumber = 1
+pub var number = sky_in_address() else logbook.next_to_fly()
 pub live sky = sky_of(@number)
 pub var attempt = Attempt(Frozen.of(weave(@number)))
 pub var phase = Phase.ready
@@ -25,6 +27,15 @@ pub live is_pulling = @grips.size > 0
 
 // A tap can be over before the next tick, and should still pull.
 var was_tapped = false
+
+fn sky_in_address() -> SkyNumber? { SkyNumber.of(try router.query("sky")?.to_int()) }
+
+pub fn choose(chosen: SkyNumber) {
+  @number = chosen
+  @attempt = Attempt(Frozen.of(weave(chosen)))
+  start_over()
+  router.replace("?sky={chosen}")
+}
 
 pub fn start_over() {
   @attempt = Attempt(@attempt.course)
@@ -86,6 +97,7 @@ task fly {
 
   let_go_of_all()
   @phase = :down
+  logbook.record(@number, @attempt.seal_count())
 }
 
 fn tick() {

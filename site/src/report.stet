@@ -10,6 +10,7 @@ import ./paint/rug
 import ./rules/attempt { Attempt, Seal }
 import ./rules/carpet { Motif }
 import ./rules/landscape { Ending }
+import ./rules/skies { sky_count }
 import ./words
 
 type Figure = scrap | route
@@ -31,7 +32,14 @@ pub view Report(ending: Ending) {
     <Scrap/>
     <Route/>
     <footer>
-      <button class="primary" autofocus on.click={game.start_over()}>"Fly again"</button>
+      if ending == :landed {
+        <button on.click={game.start_over()}>"Fly again"</button>
+        <button class="primary" autofocus on.click={game.choose(game.number % sky_count + 1)}>
+          "Next sky"
+        </button>
+      } else {
+        <button class="primary" autofocus on.click={game.start_over()}>"Fly again"</button>
+      }
     </footer>
   </dialog.AlertDialog>
 }

@@ -57,7 +57,7 @@ view Briefing() {
     <p class="eyebrow">"Test flight {game.number}"</p>
     <h2>{game.sky.name}</h2>
     <p>{game.sky.advice}</p>
-    <button class="primary" autofocus on.click={game.fly_on()}>"Take off"</button>
+    <button id="fly" class="primary" autofocus on.click={game.fly_on()}>"Take off"</button>
     <small>"In the air, hold " <kbd>"Space"</kbd> " or press the sky to unravel the carpet."</small>
   </div>
 }
@@ -65,6 +65,6 @@ view Briefing() {
 view Paused() {
   <div class="notice">
     <h2>"Paused"</h2>
-    <button class="primary" autofocus on.click={game.fly_on()}>"Fly on"</button>
+    <button id="fly" class="primary" autofocus on.click={game.fly_on()}>"Fly on"</button>
   </div>
 }

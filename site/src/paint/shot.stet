@@ -1,8 +1,8 @@
 import ../rules/skies { SkyNumber }
 import ./pen { Pen }
 
-pub table Hour | zenith: Str | sky: Str | horizon: Str | hills: Str | rock: Str | shade: Str
-    | rim: Str | is_dark: Bool {
+pub table Hour | zenith: Literal | sky: Literal | horizon: Literal | hills: Literal | rock: Literal
+    | shade: Literal | rim: Literal | is_dark: Bool {
   dawn      | "#4b5fa8" | "#d99bb0" | "#ffdca8" | "#8a6096" | "#d08a66" | "#5c3350" | "#ffd9a6" | false
   noon      | "#2673b8" | "#7cc0dd" | "#f6efd2" | "#7793b0" | "#e6b877" | "#8d5738" | "#fff0c2" | false
   afternoon | "#2f7a8c" | "#93bfb0" | "#f8dc96" | "#6f8178" | "#cf9852" | "#61402f" | "#ffe3a0" | false

@@ -1,0 +1,25 @@
+.atlas { width: min(46rem, 100vw - 1.5rem); text-align: center }
+p { color: var(--faded) }
+.skies { display: grid; grid-template-columns: repeat(3, 1fr); gap: 0.75rem }
+
+.sky-card {
+  display: grid;
+  align-content: start;
+  gap: 0.4rem;
+  padding: 4.6rem 0.4rem 0.7rem;
+  border: 1px solid var(--line);
+  border-radius: 4rem 4rem 0.6rem 0.6rem;
+  background:
+    radial-gradient(circle at 65% 2.6rem, #fff6dd 0.6rem, transparent 0.65rem),
+    linear-gradient(var(--zenith), var(--sky) 2rem, var(--horizon) 4rem, var(--night) 4rem) no-repeat;
+  text-align: center;
+}
+
+.sky-card:hover { border-color: var(--gold) }
+.pips { display: flex; justify-content: center; gap: 0.35rem }
+.pips span { width: 0.85rem; height: 0.85rem; border: 1px dashed var(--faded); border-radius: 50% }
+.pips .won { border: none; background: var(--gold) }
+
+@media (max-width: 600px) {
+  .skies { grid-template-columns: 1fr 1fr }
+}
