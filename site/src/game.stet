@@ -14,6 +14,8 @@ const longest_frame_ms = 250.0
 // A flight stays `down` for a moment, to show where it ended, before it's `reported`.
 pub type Phase = ready | flying | paused | down | reported
 
+pub type Pilot = player | weaver
+
 // The thread can be held by several things at once, and is pulled until they've all let go.
 pub type Grip = key(Text) | pointer(Int)
 
@@ -21,9 +23,14 @@ pub var number = sky_in_address() else logbook.next_to_fly()
 pub live sky = sky_of(@number)
 pub var attempt = Attempt(Frozen.of(weave(@number)))
 pub var phase = Phase.ready
+pub var pilot = Pilot.player
 
 var grips = Set<Grip>()
-pub live is_pulling = @grips.size > 0
+
+pub live is_pulling = match @pilot {
+  :player => @grips.size > 0
+  :weaver => @attempt.course.pulls.get(@attempt.flight.ticks()) == true
+}
 
 // A tap can be over before the next tick, and should still pull.
 var was_tapped = false
@@ -40,7 +47,15 @@ pub fn choose(chosen: SkyNumber) {
 pub fn start_over() {
   @attempt = Attempt(@attempt.course)
   let_go_of_all()
+  @pilot = :player
   @phase = :ready
+}
+
+// Plays back the flight that the carpet was woven from.
+pub fn watch_the_weaver() {
+  start_over()
+  @pilot = :weaver
+  fly_on()
 }
 
 pub fn fly_on() {
@@ -61,11 +76,11 @@ pub fn press_key(event: KeyEvent) {
 fn press(grip: Grip) {
   match @phase {
     :ready | :paused => fly_on()
-    :flying => {
+    :flying if @pilot == :player => {
       @grips.add(grip)
       @was_tapped = true
     }
-    :down | :reported => {}
+    :flying | :down | :reported => {}
   }
 }
 
@@ -97,7 +112,7 @@ task fly {
 
   let_go_of_all()
   @phase = :down
-  logbook.record(@number, @attempt.seal_count())
+  if @pilot == :player { logbook.record(@number, @attempt.seal_count()) }
 }
 
 fn tick() {
@@ -109,7 +124,7 @@ task report_after_a_moment {
   run while @phase == :down
 
   await sleep(1s)
-  @phase = :reported
+  if @pilot == :player { @phase = :reported } else { start_over() }
 }
 
 // A key that's let go in another window is never reported, and nobody is watching the carpet.

@@ -38,6 +38,7 @@ pub view Report(ending: Ending) {
           "Next sky"
         </button>
       } else {
+        <button on.click={game.watch_the_weaver()}>"Watch the weaver"</button>
         <button class="primary" autofocus on.click={game.start_over()}>"Fly again"</button>
       }
     </footer>

@@ -18,7 +18,8 @@
   grid-template-columns: auto 1fr;
   align-items: center;
   gap: 0.4rem 0.9rem;
-  width: min(32rem, 100%);
+  justify-items: start;
+  max-width: min(32rem, 100%);
   padding: 1rem 1.25rem;
   border: 1px solid var(--line);
   border-radius: 0.9rem;

@@ -30,7 +30,7 @@ pub view Stage() {
     match game.phase {
       :ready => <Briefing/>
       :paused => <Paused/>
-      :flying | :down => {}
+      :flying | :down => if game.pilot == :weaver { <Watching/> }
       :reported => if game.attempt.flight.ending is some(ending) { <Report ending={ending}/> }
     }
   </section>
@@ -57,8 +57,13 @@ view Briefing() {
     <p class="eyebrow">"Test flight {game.number}"</p>
     <h2>{game.sky.name}</h2>
     <p>{game.sky.advice}</p>
+    <p>
+      <small>
+        "Hold " <kbd>"Space"</kbd> " or the gold button to unravel the carpet. Reach the garden."
+      </small>
+    </p>
     <button id="fly" class="primary" autofocus on.click={game.fly_on()}>"Take off"</button>
-    <small>"In the air, hold " <kbd>"Space"</kbd> " or press the sky to unravel the carpet."</small>
+    <button on.click={game.watch_the_weaver()}>"Watch the weaver"</button>
   </div>
 }
 
@@ -66,5 +71,12 @@ view Paused() {
   <div class="notice">
     <h2>"Paused"</h2>
     <button id="fly" class="primary" autofocus on.click={game.fly_on()}>"Fly on"</button>
+  </div>
+}
+
+view Watching() {
+  <div class="notice">
+    <p>"This is the flight that your carpet was woven from."</p>
+    <button on.click={game.start_over()}>"Let me try"</button>
   </div>
 }
