@@ -40,3 +40,6 @@ dialog {
 
 dialog::backdrop { background: #0d081a90 }
 dialog footer { display: flex; flex-flow: row wrap; justify-content: center; gap: 0.5rem }
+
+button:not(.primary, .ghost, .plain) { background: #443468 }
+button:not(.primary, .plain):hover { background: #55437f }

@@ -27,8 +27,12 @@
   box-shadow: 0 1rem 3rem #0006;
 }
 
-.notice :is(h2, p) { grid-column: 1 / -1 }
+.notice :is(h2, p) { grid-column: 1 / -1; margin: 0 }
 .notice button { margin-top: 0.3rem; padding-inline: 1.5rem; font-weight: 700 }
+.banner { padding: 0.3rem 0.3rem 0.3rem 0.9rem }
+.banner p { grid-column: auto }
+.banner button { margin: 0 }
+
 small { color: var(--faded) }
 
 @media (max-width: 940px) {

@@ -75,7 +75,7 @@ view Paused() {
 }
 
 view Watching() {
-  <div class="notice">
+  <div class="notice banner">
     <p>"This is the flight that your carpet was woven from."</p>
     <button on.click={game.start_over()}>"Let me try"</button>
   </div>

@@ -1,5 +1,6 @@
-import test_tabs { css, wait }
+import test_tabs { BrowserTab, css, wait }
 import ./playing { open_game, pull_for, reading }
+import ./rules/course { weave }
 
 with test_tabs
 
@@ -26,4 +27,28 @@ test "stopping the weaver in the middle of a pull hands over a whole carpet" {
   tab.click("Take off")
   wait(3s)
   expect reading(tab, ".left") == "24 of 24 rows"
+}
+
+// Before take-off the rider is at x = 0, which is 22% of the way across a sky 680 spans high.
+fn brightness_at(tab: BrowserTab, x: Int, y: Int) -> Int {
+  box = tab.bounding_box(css(".sky"))
+  scale = box.height / 680.0
+  color = tab.color_at(css(".sky"), 0.22 * box.width + F64(x) * scale, box.height - F64(y) * scale)
+  color.r + color.g + color.b
+}
+
+test "a squall's rain starts and stops where its wind does" {
+  squall = weave(3).land.features[0]
+  (from, to) = (squall.from / 1000, squall.to / 1000)
+  tab = open_game(address: "/?sky=3")
+  expect brightness_at(tab, from - 4, 400) > brightness_at(tab, from + 4, 400) + 100
+  expect brightness_at(tab, to + 4, 400) > brightness_at(tab, to - 4, 400) + 100
+}
+
+test "a cliff is drawn as high as it is" {
+  height = weave(1).land.ground_at(700_000) / 1000
+  tab = open_game()
+
+  // At dawn, the ground's edge is lit in #ffd9a6.
+  expect brightness_at(tab, 700, height) == 0xff + 0xd9 + 0xa6
 }

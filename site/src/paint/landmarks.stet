@@ -52,6 +52,7 @@ pub fn draw_isle(shot: Shot, from: F64, to: F64) {
 pub fn draw_palms(shot: Shot, land: Landscape) {
   gap = 70
   for spot in whole(shot.left) / gap - 1..=whole(shot.right) / gap + 1 {
+    if spot * gap * span >= land.garden { return }
     height = spans(land.ground_at(spot * gap * span))
     if scatter(spot, 17) < 0.22 and 70.0 < height < 125.0 {
       draw_palm(shot, F64(spot * gap), height - 3.0, 30.0 + 22.0 * scatter(spot, 18))

@@ -4,7 +4,9 @@ import ../rules/attempt { Attempt }
 import ../rules/landscape { Feature, Landscape }
 import ./backdrop
 import ./ground
+import ./guides
 import ./landmarks
+import ./magic
 import ./pen { Sheet, spans }
 import ./rider
 import ./shot { Hour, Shot }
@@ -23,7 +25,10 @@ pub fn draw(sheet: Sheet, attempt: Attempt, hour: Hour, is_pulling: Bool, second
   backdrop.draw(shot)
   draw_landscape(shot, attempt.course.land)
   for lantern in attempt.lanterns { trail.draw_lantern(shot, lantern, attempt.flight.ticks()) }
-  trail.draw_thread(shot.pen, attempt.flight.route, 2.6, 3.0)
+  guides.draw_thin_air(shot, attempt.flight)
+  guides.draw_forecast(shot, attempt.flight, attempt.course.land)
+  trail.draw_thread(shot.pen, attempt.flight.route)
+  magic.draw(shot.pen, attempt.flight)
   rider.draw(shot, attempt.flight, is_pulling)
 }
 
@@ -39,6 +44,8 @@ fn draw_landscape(shot: Shot, land: Landscape) {
   for lake in in_view.filter(feature => feature.kind == :headwind) {
     landmarks.draw_lake(shot, spans(lake.from), spans(lake.to), spans(land.ground_at(lake.from)))
   }
+
+  for feature in in_view { guides.draw_sign(shot, feature) }
 }
 
 fn draw_feature(shot: Shot, feature: Feature) {

@@ -8,13 +8,13 @@ import ./pen { Pen, fill_box, fill_circle, fill_oval, fill_shape, glow, spans, s
 import ./shot { Shot }
 
 // Each knot colors the stretch of the route that was flown while it came undone.
-pub fn draw_thread(pen: Pen, route: [Waypoint], width: F64, crimp: F64) {
+pub fn draw_thread(pen: Pen, route: [Waypoint]) {
   for tick, waypoint in route {
     motif = waypoint.knot else continue
     stretch = route[tick..min(tick + ticks_per_knot + 1, route.size)]
     points =
-      stretch.map(point => (spans(point.x), spans(point.y) + crimp * (spans(point.x) / 4.0).sin()))
-    stroke_line(pen, dye_of(motif).thread, width, points)
+      stretch.map(point => (spans(point.x), spans(point.y) + 3.0 * (spans(point.x) / 4.0).sin()))
+    stroke_line(pen, dye_of(motif).thread, 2.8, points)
   }
 }
 

@@ -69,6 +69,13 @@ pub fn Flight.step(edit self, land: Landscape, is_pulling: Bool) {
   @ending = land.ending_at(@glider.x, @glider.y)
 }
 
+// Where the next ticks lead if the thread is left alone. It stops where the flight would end.
+pub fn Flight.forecast(self, land: Landscape, ticks: Int) -> List<Waypoint> {
+  var future = Flight { ..self, route: [] }
+  for _ in 0..ticks { future.step(land, false) }
+  future.route
+}
+
 // Flies a fresh carpet for one tick for each item of `pulls`, which says if the button is held.
 pub fn replay(land: Landscape, knots: [Motif], pulls: [Bool]) -> Flight {
   var flight = Flight(knots)

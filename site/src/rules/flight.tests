@@ -35,3 +35,13 @@ test "pulling after the flight has ended changes nothing" {
   ended = replay(flats(9000), [:bird], hands_off)
   expect replay(flats(9000), [:bird], hands_off + [true, true]) == ended
 }
+
+test "the forecast is what happens if the thread is left alone" (
+  knots: List<Motif>,
+  pulls: List<Bool>,
+) {
+  land = flats(9000, features: [feature(:squall, 100, 400)])
+  now = replay(land, knots, pulls)
+  later = replay(land, knots, pulls + List.filled(120, false))
+  expect now.route + now.forecast(land, 120) == later.route
+}
