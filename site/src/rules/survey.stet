@@ -1,4 +1,4 @@
-// Lays out a landscape that has the features asked for. Lengths in this file are in whole spans.
+// Lays out a landscape that has the features asked for. Slopes are asked for in whole spans.
 import random { Rng }
 import ./glider { span }
 import ./landscape { Feature, Kind, Landscape, post_gap }
@@ -15,7 +15,7 @@ pub fn lay_out(kinds: [Kind], edit rng: Rng) -> Landscape {
   for kind in kinds {
     survey.add_dunes(rng.between(280, 380), edit rng)
     survey.add_feature(kind, edit rng)
-    if kind == :cliff { survey.add_slope(rng.between(120, 160), 240) }
+    if kind == :cliff { survey.add_plateau(edit rng) }
   }
 
   survey.add_dunes(240, edit rng)
@@ -24,12 +24,13 @@ pub fn lay_out(kinds: [Kind], edit rng: Rng) -> Landscape {
 }
 
 fn Survey.end(self) -> Int { (@posts.size - 1) * post_gap }
+fn Survey.height(self) -> Int { @posts[@posts.size - 1] }
 
 fn Survey.add_feature(edit self, kind: Kind, edit rng: Rng) {
   if kind == :headwind { @add_slope(lake_level, 120) }
   from = @end()
   match kind {
-    :cliff => @add_mesa(rng.between(310, 420), rng.between(180, 260))
+    :cliff => @add_slope(rng.between(310, 420), 60)
     :headwind => @add_slope(lake_level, rng.between(400, 560))
     :squall => @add_dunes(rng.between(320, 480), edit rng)
     :thermal => @add_dunes(rng.between(240, 320), edit rng)
@@ -39,9 +40,10 @@ fn Survey.add_feature(edit self, kind: Kind, edit rng: Rng) {
   @features.push(Feature { kind, from, to: @end() })
 }
 
-fn Survey.add_mesa(edit self, height: Int, width: Int) {
-  @add_slope(height, 60)
-  @add_slope(height - 16, width)
+// The top of a cliff, and the way down its far side.
+fn Survey.add_plateau(edit self, edit rng: Rng) {
+  @add_slope(@height() / span - 16, rng.between(180, 260))
+  @add_slope(rng.between(120, 160), 240)
 }
 
 fn Survey.add_dunes(edit self, length: Int, edit rng: Rng) {
@@ -51,7 +53,7 @@ fn Survey.add_dunes(edit self, length: Int, edit rng: Rng) {
 
 // The slope is an S-curve, so it's level at both ends and joins its neighbors smoothly.
 fn Survey.add_slope(edit self, height: Int, length: Int) {
-  start = @posts[@posts.size - 1]
+  start = @height()
   (rise, steps) = (height * span - start, length / spans_per_post)
   for step in 1..=steps {
     @posts.push(start + rise * step * step * (3 * steps - 2 * step) / steps.pow(3))

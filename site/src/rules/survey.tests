@@ -18,5 +18,5 @@ test "a lake is level, and a cliff is too high to glide over from the loom" (see
   land = lay_out([:headwind, :cliff], edit rng)
   [lake, cliff] = land.features else panic("two features were asked for")
   expect [lake.from, lake.middle(), lake.to].all(x => land.ground_at(x) == 56 * span)
-  expect land.ground_at(cliff.middle()) > 280 * span
+  expect land.ground_at(cliff.to) > 280 * span
 }
