@@ -32,3 +32,8 @@ test "a draft that doesn't land is refused" {
 }
 
 expect weave(77) == weave(77) and weave(77).land != weave(78).land
+
+test "the lesson about plain wool has two stripes of it to burn" {
+  expect weave(4).weavers_flight.spent.count(motif => motif == :plain) >= 20
+  expect not weave(3).weavers_flight.spent.has(:plain)
+}

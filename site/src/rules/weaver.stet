@@ -8,6 +8,7 @@ import ./landscape { Ending, Kind, Landscape }
 
 const longest_flight = 90 * ticks_per_second
 const shortest_stripe = 2
+const fewest_decoys = 2
 
 // She leaves this much room for error, since a person has to be able to follow her.
 const clearance = 60 * span
@@ -22,9 +23,9 @@ pub data Draft { knots: List<Motif> = [], pulls: List<Bool> = [] }
 type Trial { draft: Draft = Draft {}, glider: Glider = launch, area: Size, ending: Ending? = none }
 
 // In calm air she sometimes burns a stripe of one of the `decoys`, which a player then has to burn
-// too. It's none if she doesn't land with all the spare rows left.
+// too. It's none if she doesn't land with all the spare rows left, or burns too few decoys.
 pub fn propose(land: Landscape, rows: Size, decoys: [Motif], edit rng: Rng) -> Draft? {
-  var trial = Trial { area: rows * knots_per_row }, may_burn_decoy = false
+  var trial = Trial { area: rows * knots_per_row }, may_burn_decoy = false, decoys_burned = 0
   while trial.ending is none and trial.draft.pulls.size < longest_flight {
     if needed_motif(land, trial.glider, trial.area) is some(motif) {
       trial.spend_stripe(land, motif)
@@ -32,6 +33,7 @@ pub fn propose(land: Landscape, rows: Size, decoys: [Motif], edit rng: Rng) -> D
     } else if may_burn_decoy and is_calm(land, trial.glider) and rng.choice(decoys) is some(decoy) {
       trial.spend_stripe(land, decoy)
       may_burn_decoy = false
+      decoys_burned += 1
     } else {
       trial.fly_on(land, false)
     }
@@ -40,6 +42,7 @@ pub fn propose(land: Landscape, rows: Size, decoys: [Motif], edit rng: Rng) -> D
   }
 
   if trial.ending != Ending.landed { return none }
+  if not decoys.is_empty() and decoys_burned < fewest_decoys { return none }
   for knot in 0..trial.area {
     trial.draft.knots.push(spare_rows[knot / knots_per_row % spare_rows.size])
   }
