@@ -3,6 +3,7 @@ import icons { Icon }
 import ./atlas { Atlas }
 import ./game
 import ./loom { Loom }
+import ./sound
 import ./stage { Stage }
 
 var shows_atlas = false
@@ -23,6 +24,13 @@ view Page() {
     <header>
       <h1>"Flying on Loose Threads"</h1>
       <button class="ghost" on.click={open_atlas()}><Icon name={icons.map}/>"Skies"</button>
+      <button
+        class="ghost icon"
+        aria-label={if sound.is_muted { "Unmute" } else { "Mute" }}
+        on.click={sound.toggle()}
+      >
+        <Icon name={if sound.is_muted { icons.volume_x } else { icons.volume_2 }}/>
+      </button>
     </header>
     <Stage/>
     <Loom/>

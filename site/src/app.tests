@@ -80,3 +80,11 @@ test "the pattern shows each row's motif, and loses its knots in weaving order" 
   expect [0, 1, 2, 3, 4].map(column => knot_seen(tab, 1, column))
     == ["bird", "bird", "bird", "bird", "gone"]
 }
+
+test "muting is remembered" {
+  tab = open_game()
+  tab.click("Mute")
+  tab.reload()
+  tab.click("Unmute")
+  expect tab.is_visible("Mute")
+}

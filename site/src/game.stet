@@ -5,6 +5,7 @@ import ./rules/attempt { Attempt }
 import ./rules/course { weave }
 import ./rules/glider { ticks_per_second }
 import ./rules/skies { SkyNumber, sky_of }
+import ./sound
 
 const tick_ms = 1000.0 / F64(ticks_per_second)
 
@@ -59,6 +60,7 @@ pub fn watch_the_weaver() {
 }
 
 pub fn fly_on() {
+  sound.wake()
   if @phase is :ready | :paused { @phase = :flying }
 }
 
@@ -116,8 +118,12 @@ task fly {
 }
 
 fn tick() {
+  (knot, lanterns_lit) = (@attempt.flight.spent.size, @attempt.lanterns_lit())
   @attempt.step(@is_pulling or @was_tapped)
   @was_tapped = false
+  if @attempt.flight.spent.get(knot) is some(motif) { sound.play_knot(motif, knot) }
+  if @attempt.lanterns_lit() > lanterns_lit { sound.play_lantern() }
+  if @attempt.flight.ending is some(ending) { sound.play_ending(ending) }
 }
 
 task report_after_a_moment {
