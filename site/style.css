@@ -43,3 +43,13 @@ dialog footer { display: flex; flex-flow: row wrap; justify-content: center; gap
 
 button:not(.primary, .ghost, .plain) { background: #443468 }
 button:not(.primary, .plain):hover { background: #55437f }
+
+@media (max-width: 560px) {
+  main > header { gap: 0; padding-inline: 0.6rem 0.2rem }
+  main > header button { flex: none }
+  h1 { font-size: 1rem; line-height: 1.05; white-space: normal }
+}
+
+@media (max-height: 480px) {
+  main > header { padding-block: 0 }
+}

@@ -1,47 +1,61 @@
 import browser
 import icons { Icon }
+import widgets/tooltips
 import ./atlas { Atlas }
+import ./controls { Action }
 import ./game
+import ./help { Help }
 import ./loom { Loom }
 import ./sound
 import ./stage { Stage }
 
-var shows_atlas = false
-
-fn open_atlas() {
-  game.pause()
-  @shows_atlas = true
-}
-
-// The focus goes to the button that flies, so that Space doesn't open the dialog again.
-fn close_atlas() {
-  @shows_atlas = false
-  Window.focus("fly")
-}
-
 view Page() {
-  <main class="dark" on.keydown={press_key(event)} on.keyup={game.let_go(:key(event.key))}>
-    <header>
-      <h1>"Flying on Loose Threads"</h1>
-      <button class="ghost" on.click={open_atlas()}><Icon name={icons.map}/>"Skies"</button>
-      <button
-        class="ghost icon"
-        aria-label={if sound.is_muted { "Unmute" } else { "Mute" }}
-        on.click={sound.toggle()}
-      >
-        <Icon name={if sound.is_muted { icons.volume_x } else { icons.volume_2 }}/>
-      </button>
-    </header>
+  <main class="dark" on.keydown={press_key(event)} on.keyup={release_key(event)}>
+    <Toolbar/>
     <Stage/>
     <Loom/>
-    if @shows_atlas { <Atlas on.close={close_atlas()}/> }
+    match controls.dialog {
+      some(:atlas) => <Atlas on.close={controls.close_dialog()}/>
+      some(:help) => <Help on.close={controls.close_dialog()}/>
+      none => {}
+    }
+    <tooltips.Tooltips/>
   </main>
 }
 
+view Toolbar() {
+  <header>
+    <h1>"Flying on Loose Threads"</h1>
+    <button class="ghost" on.click={controls.run(:skies)}><Icon name={icons.map}/>"Skies"</button>
+    <Tool does={:pause} label="Pause" icon={icons.pause} disabled={game.phase != :flying}/>
+    <Tool does={:start_over} label="Start over" icon={icons.rotate_ccw}/>
+    <Tool
+      does={:mute}
+      label={if sound.is_muted { "Unmute" } else { "Mute" }}
+      icon={if sound.is_muted { icons.volume_x } else { icons.volume_2 }}
+    />
+    <Tool does={:help} label="How to fly" icon={icons.circle_question_mark}/>
+  </header>
+}
+
+view Tool(does: Action, label: Str, icon: icons.Drawing, ...button) {
+  <button class="ghost icon" aria-label={label} data-tip={label} on.click={controls.run(does)} ...>
+    <Icon name={icon}/>
+  </button>
+}
+
 // In the air, Space always pulls. Otherwise it's left to any button that has the focus.
+fn is_for_the_thread(event: KeyEvent) -> Bool {
+  is_in_the_air = game.pilot == :player and game.phase is :flying | :down
+  event.key == " " and (is_in_the_air or document.active_element?.tag_name != "BUTTON")
+}
+
 fn press_key(event: KeyEvent) {
-  is_on_button = document.active_element?.tag_name == "BUTTON"
-  if event.key == " " and (game.phase is :flying | :down or not is_on_button) {
-    game.press_key(event)
-  }
+  if is_for_the_thread(event) { game.press_key(event) } else { controls.press_shortcut(event) }
+}
+
+// Some browsers click the focused button when Space comes up, even if its press was prevented.
+fn release_key(event: KeyEvent) {
+  if is_for_the_thread(event) { event.prevent_default() }
+  game.let_go(:key(event.key))
 }

@@ -5,11 +5,11 @@ pub const knots_per_row = 5
 
 // The brief calls both a stitch and the sheltering motif a knot. In the code a knot is always a
 // stitch, and the motif is a ward.
-pub table Motif | plural: Str  | gift: Str {
-  bird          | "birds"      | "lift"
-  arrow         | "arrows"     | "speed"
-  ward          | "knots"      | "shelter"
-  plain         | "plain wool" | "nothing"
+pub table Motif | plural: Str {
+  bird          | "birds"
+  arrow         | "arrows"
+  ward          | "knots"
+  plain         | "plain wool"
 }
 
 pub type Carpet { pub readonly knots: List<Motif>, pub readonly unravelled: Int }

@@ -1,0 +1,46 @@
+// What the toolbar and the keyboard can do, apart from pulling the thread.
+import widgets/shortcuts
+import ./game
+import ./sound
+
+pub type Action = pause | start_over | skies | mute | help
+pub type Dialog = atlas | help
+
+pub const commands: List<shortcuts.Command<Action>> = [
+  shortcuts.Command { id: Action.pause, label: "Pause, or fly on", keys: "p" },
+  shortcuts.Command { id: Action.start_over, label: "Start over", keys: "r" },
+  shortcuts.Command { id: Action.skies, label: "Choose a sky", keys: "s" },
+  shortcuts.Command { id: Action.mute, label: "Mute or unmute", keys: "m" },
+  shortcuts.Command { id: Action.help, label: "How to fly", keys: "h" },
+]
+
+pub var dialog: Dialog? = none
+var listener = shortcuts.Listener()
+
+pub fn press_shortcut(event: KeyEvent) {
+  if not event.repeat and @listener.press(event, commands) is some(chosen) { run(chosen) }
+}
+
+pub fn run(chosen: Action) {
+  match chosen {
+    :pause => if game.phase == :paused { game.fly_on() } else { game.pause() }
+    :start_over => {
+      game.start_over()
+      Window.focus("fly")
+    }
+    :skies => open(:atlas)
+    :mute => sound.toggle()
+    :help => open(:help)
+  }
+}
+
+fn open(chosen: Dialog) {
+  game.pause()
+  @dialog = chosen
+}
+
+// The focus goes to the button that flies, so that Space doesn't open the dialog again.
+pub fn close_dialog() {
+  @dialog = none
+  Window.focus("fly")
+}

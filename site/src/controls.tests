@@ -1,0 +1,62 @@
+import test_tabs { css, wait }
+import ./playing { in_the_air, open_game, pull_for, reading }
+
+with test_tabs
+
+test "a paused flight waits, and then goes on to the same end" {
+  tab = in_the_air()
+  tab.press("p")
+  wait(6s)
+  expect reading(tab, "h2") == "Paused"
+  tab.press("p")
+  wait(6s)
+  unpaused = in_the_air()
+  wait(6s)
+  expect reading(unpaused, ".summary").starts_with("3.9 seconds")
+  expect reading(tab, ".report") == reading(unpaused, ".report")
+}
+
+test "starting over just after a crash mends the carpet, and no report follows" {
+  tab = in_the_air()
+  pull_for(tab, 400ms)
+  wait(3800ms)
+  if each(true, false) { tab.press("r") } else { tab.click("Start over") }
+  wait(2s)
+  expect reading(tab, "h2, .left") == "First Feathers | 24 of 24 rows"
+  expect tab.is_focused("Take off")
+}
+
+test "in the air, Space pulls even though a toolbar button has the focus" {
+  tab = in_the_air()
+  tab.click("Mute")
+  pull_for(tab, 1s)
+  expect tab.is_visible("Unmute") and reading(tab, ".left") == "21 of 24 rows"
+}
+
+test "reading the instructions pauses the flight" {
+  tab = in_the_air()
+  tab.press("h")
+  tab.press("space")
+  wait(6s)
+  expect tab.is_visible("Birds give lift.")
+  tab.press("escape")
+  expect tab.is_focused("Fly on")
+}
+
+test "it fits a phone either way up, and a finger can pull" {
+  (width, height) = each((360, 700), (740, 360))
+  tab = in_the_air()
+  tab.resize(width, height)
+  button = tab.bounding_box(css(".pull"))
+  expect not tab.overflows_horizontally(css("html")) and button.y + button.height <= F64(height)
+  tab.finger_down(css(".pull"), 20.0, 10.0)
+  wait(1s)
+  tab.finger_up()
+  wait(1s)
+  expect reading(tab, ".left") == "21 of 24 rows"
+}
+
+test "nothing that's clicked at random breaks the page" {
+  set_time_limit(120s)
+  open_game().run_random_steps(40)
+}
