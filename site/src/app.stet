@@ -6,6 +6,7 @@ import ./controls { Action }
 import ./game
 import ./help { Help }
 import ./loom { Loom }
+import ./report { Report }
 import ./sound
 import ./stage { Stage }
 
@@ -17,7 +18,9 @@ view Page() {
     match controls.dialog {
       some(:atlas) => <Atlas on.close={controls.close_dialog()}/>
       some(:help) => <Help on.close={controls.close_dialog()}/>
-      none => {}
+      none => if game.phase == :reported and game.attempt.flight.ending is some(ending) {
+        <Report ending={ending}/>
+      }
     }
     <tooltips.Tooltips/>
   </main>

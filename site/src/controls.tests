@@ -43,6 +43,18 @@ test "reading the instructions pauses the flight" {
   expect tab.is_focused("Fly on")
 }
 
+test "the report waits for a dialog that was opened just after the crash, and hears shortcuts" {
+  tab = in_the_air()
+  wait(4s)
+  tab.press("h")
+  wait(3s)
+  expect not tab.is_visible(css(".report"))
+  tab.click("Close")
+  expect tab.is_visible(css(".report"))
+  tab.press("r")
+  expect tab.is_focused("Take off")
+}
+
 test "it fits a phone either way up, and a finger can pull" {
   (width, height) = each((360, 700), (740, 360))
   tab = in_the_air()

@@ -2,6 +2,7 @@
 import browser
 import icons { Icon }
 import widgets/dialog
+import ./controls
 import ./game
 import ./paint/dyes { dye_of }
 import ./paint/map
@@ -20,8 +21,7 @@ pub view Report(ending: Ending) {
     class="report"
     aria-label="Landing report"
     on.close={game.start_over()}
-    // A key that's still held from the flight mustn't press a button here.
-    on.keydown={if event.repeat and event.key is " " | "Enter" { event.prevent_default() }}
+    on.keydown={press_key(event)}
   >
     <hgroup>
       <p class="eyebrow">"Landing report · {game.sky.name}"</p>
@@ -43,6 +43,12 @@ pub view Report(ending: Ending) {
       }
     </footer>
   </dialog.AlertDialog>
+}
+
+fn press_key(event: KeyEvent) {
+  // A key that's still held from the flight mustn't press a button here.
+  if event.repeat and event.key is " " | "Enter" { event.prevent_default() }
+  controls.press_shortcut(event)
 }
 
 view Seals(attempt: Attempt) {

@@ -6,7 +6,6 @@ import ./paint/map
 import ./paint/pen { fresh_sheet }
 import ./paint/scene
 import ./paint/shot { hour_of }
-import ./report { Report }
 
 pub view Stage() {
   <section class="stage">
@@ -31,7 +30,7 @@ pub view Stage() {
       :ready => <Briefing/>
       :paused => <Paused/>
       :flying | :down => if game.pilot == :weaver { <Watching/> }
-      :reported => if game.attempt.flight.ending is some(ending) { <Report ending={ending}/> }
+      :reported => {}
     }
   </section>
 }
