@@ -8,7 +8,6 @@
   width: min(24rem, 100% - 1.5rem);
   height: clamp(24px, 6dvh, 48px);
   border-radius: 0.5rem;
-  opacity: 0.9;
   pointer-events: none;
 }
 
@@ -30,13 +29,19 @@
 .notice :is(h2, p) { grid-column: 1 / -1; margin: 0 }
 .notice button { margin-top: 0.3rem; padding-inline: 1.5rem; font-weight: 700 }
 .banner { padding: 0.3rem 0.3rem 0.3rem 0.9rem }
-.banner p { grid-column: auto }
+.banner :is(h2, p) { grid-column: auto }
+.banner h2 { font-size: 1.3rem }
 .banner button { margin: 0 }
 
 small { color: var(--faded) }
 
 @media (max-width: 940px) {
   .stage:has(.notice) .progress { top: auto; bottom: 0.4rem }
+}
+
+/* In a short, wide window, the briefing would hide the rider if it stayed on the left. */
+@media (480px < height <= 740px) and (min-width: 941px) {
+  .notice:not(.banner) { justify-self: end; margin-top: 3rem }
 }
 
 @media (max-height: 480px) {

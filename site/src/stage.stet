@@ -67,7 +67,7 @@ view Briefing() {
 }
 
 view Paused() {
-  <div class="notice">
+  <div class="notice banner">
     <h2>"Paused"</h2>
     <button id="fly" class="primary" autofocus on.click={game.fly_on()}>"Fly on"</button>
   </div>
