@@ -26,6 +26,9 @@ pub var attempt = Attempt(Frozen.of(weave(@number)))
 pub var phase = Phase.ready
 pub var pilot = Pilot.player
 
+// Frames fall between ticks. To move smoothly, the rider is drawn this fraction of a tick ago.
+pub var lag = 0.0
+
 var grips = Set<Grip>()
 
 pub live is_pulling = match @pilot {
@@ -48,6 +51,7 @@ pub fn choose(chosen: SkyNumber) {
 pub fn start_over() {
   @attempt = Attempt(@attempt.course)
   let_go_of_all()
+  @lag = 0.0
   @pilot = :player
   @phase = :ready
 }
@@ -110,6 +114,8 @@ task fly {
       unspent_ms -= tick_ms
       tick()
     }
+
+    @lag = if @attempt.flight.ending is none { 1.0 - unspent_ms / tick_ms } else { 0.0 }
   }
 
   let_go_of_all()

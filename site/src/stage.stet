@@ -39,7 +39,7 @@ fn paint_sky(canvas: HTMLCanvasElement) {
   loop {
     seconds = await motion.next_frame()
     sheet = fresh_sheet(canvas) else continue
-    scene.draw(sheet, game.attempt, hour_of(game.number), game.is_pulling, seconds)
+    scene.draw(sheet, game.attempt, hour_of(game.number), game.is_pulling, seconds, game.lag)
   }
 }
 

@@ -10,11 +10,11 @@ const row_length = 3.2
 const skin = "#b9794e"
 const robe = "#fff3dc"
 
-pub fn draw(shot: Shot, flight: Flight, is_pulling: Bool) {
+pub fn draw(shot: Shot, flight: Flight, x: F64, y: F64, is_pulling: Bool) {
   (pen, glider) = (shot.pen, flight.glider)
   flutter = if flight.ending is none { shot.seconds } else { 0.0 }
   pen.save()
-  pen.translate(spans(glider.x), spans(glider.y))
+  pen.translate(x, y)
   if glider.shelter > 0 { draw_shelter(pen, glider.shelter) }
   if flight.ending is none { pen.rotate(tilt(flight)) }
   draw_carpet(pen, flight.carpet, flutter)

@@ -20,8 +20,11 @@ const least_width = 760.0
 // How far across the picture the rider sits.
 const rider_place = 0.22
 
-pub fn draw(sheet: Sheet, attempt: Attempt, hour: Hour, is_pulling: Bool, seconds: F64) {
-  shot = aim(sheet, spans(attempt.flight.glider.x), hour, seconds)
+pub fn draw(sheet: Sheet, attempt: Attempt, hour: Hour, is_pulling: Bool, seconds: F64, lag: F64) {
+  glider = attempt.flight.glider
+  (x, y) =
+    (spans(glider.x) - lag * spans(glider.speed), spans(glider.y) - lag * spans(glider.climb))
+  shot = aim(sheet, x, hour, seconds)
   backdrop.draw(shot)
   draw_landscape(shot, attempt.course.land)
   for lantern in attempt.lanterns { trail.draw_lantern(shot, lantern, attempt.flight.ticks()) }
@@ -29,7 +32,7 @@ pub fn draw(sheet: Sheet, attempt: Attempt, hour: Hour, is_pulling: Bool, second
   guides.draw_forecast(shot, attempt.flight, attempt.course.land)
   trail.draw_thread(shot.pen, attempt.flight.route)
   magic.draw(shot.pen, attempt.flight)
-  rider.draw(shot, attempt.flight, is_pulling)
+  rider.draw(shot, attempt.flight, x, y, is_pulling)
 }
 
 fn draw_landscape(shot: Shot, land: Landscape) {
