@@ -42,5 +42,5 @@ fn open(chosen: Dialog) {
 // The focus goes to the button that flies, so that Space doesn't open the dialog again.
 pub fn close_dialog() {
   @dialog = none
-  Window.focus("fly")
+  if game.phase is :ready | :paused { Window.focus("fly") }
 }
