@@ -23,7 +23,11 @@ pub fn Carpet.new(knots: [Motif]) -> Carpet {
 }
 
 // How many knots are still intact.
-pub fn Carpet.area(self) -> Size { @knots.size - @unravelled }
+pub fn Carpet.area(self) -> Size {
+  claim result == @knots[@unravelled..].size
+
+  @knots.size - @unravelled
+}
 
 pub fn Carpet.next_knot(self) -> Motif? { @knots.get(@unravelled) }
 

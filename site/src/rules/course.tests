@@ -13,7 +13,7 @@ test "every sky can be woven, and none is landed by doing nothing or by never le
     course = weave(number)
     expect lands(course, course.pulls)
     expect course.knots.chunks(5).all(row => row == List.filled(5, row[0]))
-    expect course.weavers_flight.carpet.area() >= 45
+    expect course.knots.size <= 320 and course.weavers_flight.carpet.area() >= 45
     expect not lands(course, hands_off) and not lands(course, List.filled(9000, true))
   }
 }

@@ -22,6 +22,7 @@ pub type Flight {
 }
   // Each knot that's gone was spent exactly once, in weaving order, and no other knot was.
   claim @spent == @carpet.knots[..@carpet.unravelled]
+  claim 0 <= @ticks_until_knot < ticks_per_knot
 
 pub fn Flight.new(knots: [Motif]) -> Flight {
   claim result.carpet.knots == knots and result.carpet.unravelled == 0
@@ -50,6 +51,9 @@ pub fn Flight.step(edit self, land: Landscape, is_pulling: Bool) {
     @carpet.unravelled == old @carpet.unravelled
       and @glider == (old @glider).drifted(wind, @carpet.area())
   }
+
+  // The wait for the next knot always runs down, so a pull can't be ignored for long.
+  claim if was_flying and not is_knot_due { @ticks_until_knot == max(old @ticks_until_knot - 1, 0) }
 
   // Nobody flies on underground, or is said to have landed short of the garden.
   claim if @ending is none { @glider.y > land.ground_at(@glider.x) }

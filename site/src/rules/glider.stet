@@ -1,6 +1,6 @@
 // How a carpet moves through the air. It's all in whole numbers, so that a flight which has been
 // verified once goes the same way in every browser.
-import ./carpet { Motif }
+import ./carpet { Motif, knots_per_row }
 
 pub const ticks_per_second = 60
 
@@ -64,6 +64,12 @@ pub proof fn more_carpet_never_glides_worse(glider: Glider, wind: Wind, less: Si
   claim sink_rate(more) <= sink_rate(less)
   claim glider.drifted(wind, more).y >= glider.drifted(wind, less).y
   claim glider.drifted(wind, more).x == glider.drifted(wind, less).x
+}
+
+// No carpet is woven with more than 320 knots.
+pub proof fn every_row_counts(area: Size, with_another_row: Size) {
+  require with_another_row == area + knots_per_row and with_another_row <= 320
+  claim sink_rate(with_another_row) < sink_rate(area)
 }
 
 pub proof fn shelter_keeps_out_any_wind(glider: Glider, wind: Wind, area: Size) {
