@@ -3,6 +3,7 @@
 import random
 import ./carpet { Motif }
 import ./flight { Flight, replay }
+import ./glider { ticks_per_second }
 import ./landscape { Ending, Landscape }
 import ./skies { SkyNumber, sky_of }
 import ./survey
@@ -32,6 +33,15 @@ pub fn verified(land: Landscape, draft: Draft) -> Course? {
   Course { land, knots: draft.knots, pulls: draft.pulls, weavers_flight }
 }
 
+// Whether it still lands if every pull comes a quarter of a second early, or as much late.
+fn Course.is_forgiving(self) -> Bool {
+  slip = min(ticks_per_second / 4, @pulls.size)
+  glide_in = List.filled(10 * ticks_per_second, false)
+  early = @pulls[slip..] + glide_in
+  late = List.filled(slip, false) + @pulls + glide_in
+  [early, late].all(pulls => replay(@land, @knots, pulls).ending == Ending.landed)
+}
+
 // Weaves the shortest carpet that the weaver can land. If there's none, she tries other ground.
 pub fn weave(number: SkyNumber) -> Course {
   sky = sky_of(number)
@@ -40,7 +50,7 @@ pub fn weave(number: SkyNumber) -> Course {
     land = survey.lay_out(sky.features, edit rng)
     for rows in fewest_rows..=most_rows by 4 {
       draft = weaver.propose(land, rows, sky.decoys, edit rng) else continue
-      if verified(land, draft) is some(course) { return course }
+      if verified(land, draft) is some(course) and course.is_forgiving() { return course }
     }
   }
 

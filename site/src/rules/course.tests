@@ -1,5 +1,5 @@
 import ./samples { flats }
-import ./skies { lessons, sky_count }
+import ./skies { sky_count }
 
 const hands_off = List.filled(9000, false)
 
@@ -18,10 +18,13 @@ test "every sky can be woven, and none is landed by doing nothing or by never le
   }
 }
 
-test "a lesson forgives being a quarter of a second early or late throughout" {
-  course = weave(each(1..=lessons.size))
-  expect lands(course, course.pulls[15..] + hands_off)
-  expect lands(course, List.filled(15, false) + course.pulls + hands_off)
+test "every sky forgives being a quarter of a second early or late throughout" {
+  set_time_limit(2m)
+  for number in 1..=sky_count {
+    course = weave(number)
+    expect lands(course, course.pulls[15..] + hands_off)
+    expect lands(course, List.filled(15, false) + course.pulls + hands_off)
+  }
 }
 
 test "a draft that doesn't land is refused" {
