@@ -1,5 +1,5 @@
 // Steps that the page's tests share.
-import test_tabs { BrowserTab, css, open_tab, wait }
+import test_tabs { BrowserTab, TestColor, css, open_tab, wait }
 
 // At five frames a second, each frame is twelve ticks, in which a pull undoes three knots.
 pub fn open_game(address: Str = "/") -> BrowserTab {
@@ -40,4 +40,11 @@ pub fn land_the_first_sky(tab: BrowserTab) {
   wait(8800ms)
   pull_for(tab, 1200ms)
   wait_for_report(tab)
+}
+
+// The rider is 22% of the way across a sky that's 680 spans high, and x counts from there.
+pub fn sky_color(tab: BrowserTab, x: Int, y: Int) -> TestColor {
+  box = tab.bounding_box(css(".sky"))
+  scale = box.height / 680.0
+  tab.color_at(css(".sky"), 0.22 * box.width + F64(x) * scale, box.height - F64(y) * scale)
 }

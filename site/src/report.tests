@@ -1,13 +1,12 @@
-import test_tabs { BrowserTab, css, wait }
-import ./playing { in_the_air, land_the_first_sky, pull_for, reading, wait_for_report }
+import test_tabs { BrowserTab, TestColor, css, wait }
+import ./playing { in_the_air, land_the_first_sky, pull_for, reading, sky_color, wait_for_report }
 
 with test_tabs
 
 // The first sky's map runs from -100 to 3,520 spans across, and is 640 spans high.
-fn map_color(tab: BrowserTab, x: F64, y: F64) -> Text {
-  box = tab.bounding_box(css(".route"))
-  color =
-    tab.color_at(css(".route"), box.width * (x + 100.0) / 3620.0, box.height * (1.0 - y / 640.0))
+fn map_color(tab: BrowserTab, x: F64, y: F64, map: Str = ".route") -> Text {
+  box = tab.bounding_box(css(map))
+  color = tab.color_at(css(map), box.width * (x + 100.0) / 3620.0, box.height * (1.0 - y / 640.0))
   "#{color.r.hex(2)}{color.g.hex(2)}{color.b.hex(2)}"
 }
 
@@ -16,6 +15,9 @@ fn knots_in_scrap(tab: BrowserTab, row: Int) -> Int {
   x = tab.bounding_box(css(".scrap")).width / 2.0 + F64(row - 12) * 22.0 + 16.0
   [22.0, 44.0, 66.0, 88.0, 110.0].count(y => tab.color_at(css(".scrap"), x, y).a > 200)
 }
+
+// In the air a knot is two pixels wide, so its color is blended with what's behind it.
+fn is_teal(color: TestColor) -> Bool { min(color.g, color.b) > color.r + 90 }
 
 test "a landing is reported with its seals, its scrap and its route" {
   set_time_limit(120s)
@@ -31,6 +33,11 @@ test "a landing is reported with its seals, its scrap and its route" {
     ((x, y)) => map_color(tab, x, y)
   )
   expect seen == ["#4ff0e0", "#96604f", "#4a9e62", "#ffffff"]
+  expect map_color(tab, 3196.0, 90.0, map: ".progress") == "#ffffff"
+  expect map_color(tab, 325.0, 235.0) == "#f0b94d"  // The first lantern is lit.
+
+  // Under the rider, the third row's birds have gone, and the tenth row's are still there.
+  expect not is_teal(sky_color(tab, -44, 98)) and is_teal(sky_color(tab, -20, 98))
 }
 
 test "a crash earns nothing, and the next flight has a whole carpet" {
@@ -44,6 +51,7 @@ test "a crash earns nothing, and the next flight has a whole carpet" {
   expect reading(tab, ".seals small") == "20% of the way | 0 of 8 lit | She landed with 16 rows"
   expect tab.count(css(".earned")) == 0
   expect map_color(tab, 465.0, 300.0) != "#4ff0e0"
+  expect map_color(tab, 325.0, 235.0) == "#1c1436"  // The first lantern is dark.
   if each(true, false) { tab.click("Fly again") } else { tab.press("escape") }
   expect reading(tab, ".left") == "24 of 24 rows" and tab.is_visible("Take off")
   tab.press("space")

@@ -1,5 +1,5 @@
 import test_tabs { BrowserTab, css, wait }
-import ./playing { open_game, pull_for, reading }
+import ./playing { open_game, pull_for, reading, sky_color }
 import ./rules/course { weave }
 
 with test_tabs
@@ -29,11 +29,8 @@ test "stopping the weaver in the middle of a pull hands over a whole carpet" {
   expect reading(tab, ".left") == "24 of 24 rows"
 }
 
-// Before take-off the rider is at x = 0, which is 22% of the way across a sky 680 spans high.
 fn brightness_at(tab: BrowserTab, x: Int, y: Int) -> Int {
-  box = tab.bounding_box(css(".sky"))
-  scale = box.height / 680.0
-  color = tab.color_at(css(".sky"), 0.22 * box.width + F64(x) * scale, box.height - F64(y) * scale)
+  color = sky_color(tab, x, y)
   color.r + color.g + color.b
 }
 
