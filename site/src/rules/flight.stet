@@ -55,8 +55,12 @@ pub fn Flight.step(edit self, land: Landscape, is_pulling: Bool) {
   // The wait for the next knot always runs down, so a pull can't be ignored for long.
   claim if was_flying and not is_knot_due { @ticks_until_knot == max(old @ticks_until_knot - 1, 0) }
 
-  // Nobody flies on underground, or is said to have landed short of the garden.
-  claim if @ending is none { @glider.y > land.ground_at(@glider.x) }
+  // The landscape alone decides whether the flight ends, and how.
+  claim if was_flying { @ending == land.ending_at(@glider.x, @glider.y) }
+
+  // Nobody flies on underground or in an isle, or is stopped by open air, or is said to have landed
+  // short of the garden.
+  claim if was_flying { (@ending is none) == land.is_open_air(@glider.x, @glider.y) }
   claim if was_flying and @ending == Ending.landed { @glider.x >= land.garden }
 
   if @ending is not none { return }

@@ -1,3 +1,4 @@
+import ./landscape { Kind }
 import ./samples { feature, flats }
 
 const hands_off = List.filled(3000, false)
@@ -44,4 +45,25 @@ test "the forecast is what happens if the thread is left alone" (
   now = replay(land, knots, pulls)
   later = replay(land, knots, pulls + List.filled(120, false))
   expect now.route + now.forecast(land, 120) == later.route
+}
+
+test "an isle stops a carpet that climbs into it, and not one that stays under it" {
+  land = flats(1200, features: [feature(:isle, 200, 500)])
+  knots = List.filled(10, Motif.bird) + List.filled(240, Motif.plain)
+  climb = List.filled(40, true) + hands_off
+  expect replay(land, knots, climb).ending == Ending.hit_isle
+  expect replay(land, knots, hands_off).ending == Ending.landed
+  expect replay(flats(1200), knots, climb).ending == Ending.landed
+}
+
+test "a glide ends by what it comes down on" {
+  knots = List.filled(50, Motif.plain)
+  (kind, ending) = each(
+    (Kind.cliff, Ending.hit_cliff),
+    (Kind.headwind, Ending.splashed),
+    (Kind.squall, Ending.fell_short),
+    (Kind.isle, Ending.fell_short),
+  )
+  land = flats(9000, features: [feature(kind, 700, 2000)])
+  expect replay(land, knots, hands_off).ending == ending
 }

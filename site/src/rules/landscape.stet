@@ -28,10 +28,63 @@ pub fn Feature.middle(self) -> Int { (@from + @to) / 2 }
 
 pub type Ending = landed | fell_short | splashed | hit_cliff | hit_isle
 
-// The features are in order and don't overlap. The garden starts at `garden`, and has no far edge.
-pub data Landscape { posts: List<Int>, features: List<Feature>, garden: Int } where posts.size > 0
+// The garden starts at `garden`, and has no far edge.
+pub type Landscape {
+  pub readonly posts: List<Int>,
+  pub readonly features: List<Feature>,
+  pub readonly garden: Int,
+} where posts.size > 0
+  claim are_in_order(@features, @garden)
+
+pub fn Landscape.new(
+  take posts: List<Int>,
+  take features: List<Feature>,
+  garden: Int,
+) -> Landscape {
+  proved require are_in_order(features, garden)
+
+  Landscape { posts, features, garden }
+}
+
+// No feature overlaps another, or reaches past `end`. So none can hide another's rock or wind.
+pub spec fn are_in_order(features: [Feature], end: Int) -> Bool {
+  every later in 0..features.size {
+    features[later].to <= end
+      and every earlier in 0..later { features[earlier].to <= features[later].from }
+  }
+}
+
+pub spec fn Landscape.is_in(self, kind: Kind, x: Int) -> Bool {
+  any feature in @features { feature.kind == kind and feature.from <= x < feature.to }
+}
+
+// An isle widens evenly from nothing at its tip to its whole width at its top. Its underside is
+// rounded down to a whole number.
+pub spec fn Feature.has_rock_at(self, x: Int, y: Int) -> Bool {
+  off_center = (x - (@from + @to) / 2).abs()
+  @kind == :isle
+    and @from <= x < @to
+    and y <= isle_top
+    and 2 * off_center * (isle_top - isle_tip) < (@to - @from) * (y + 1 - isle_tip)
+}
+
+pub spec fn Landscape.is_in_an_isle(self, x: Int, y: Int) -> Bool {
+  any feature in @features { feature.has_rock_at(x, y) }
+}
+
+pub spec fn Landscape.is_open_air(self, x: Int, y: Int) -> Bool {
+  y > @ground_at(x) and not @is_in_an_isle(x, y)
+}
 
 pub fn Landscape.ground_at(self, x: Int) -> Int {
+  // It runs straight from each post to the next, and is level beyond the first and the last.
+  spec before = x / post_gap
+  claim if x < 0 { result == @posts[0] }
+  claim if x >= 0 and before >= @posts.size - 1 { result == @posts[@posts.size - 1] }
+  claim if x >= 0 and before < @posts.size - 1 {
+    result - @posts[before] == (@posts[before + 1] - @posts[before]) * (x % post_gap) / post_gap
+  }
+
   post = x.floor_div(post_gap)
   last = @posts.size - 1
   (left, right) = (@posts[post.clamp(0, last)], @posts[(post + 1).clamp(0, last)])
@@ -48,6 +101,13 @@ pub fn Landscape.feature_ahead(self, x: Int) -> Feature? {
 }
 
 pub fn Landscape.wind_at(self, x: Int) -> Wind {
+  claim every feature in @features {
+    if feature.from <= x < feature.to { result == feature.kind.wind }
+  }
+
+  claim if x >= @garden { result == garden_air }
+  claim if x < @garden and every kind: Kind { not @is_in(kind, x) } { result == Wind {} }
+
   if x >= @garden { return garden_air }
   feature = @feature_at(x) else return Wind {}
   feature.kind.wind
@@ -55,8 +115,12 @@ pub fn Landscape.wind_at(self, x: Int) -> Wind {
 
 // How a flight ends if it reaches this point, or none if that's open air.
 pub fn Landscape.ending_at(self, x: Int, y: Int) -> Ending? {
-  claim (result == Ending.landed) == (x >= @garden and y <= @ground_at(x))
-  claim if result is none { y > @ground_at(x) }
+  spec is_down = y <= @ground_at(x)
+  claim (result is none) == @is_open_air(x, y)
+  claim (result == Ending.landed) == (is_down and x >= @garden)
+  claim (result == Ending.hit_cliff) == (is_down and @is_in(:cliff, x))
+  claim (result == Ending.splashed) == (is_down and @is_in(:headwind, x))
+  claim (result == Ending.hit_isle) == (not is_down and @is_in_an_isle(x, y))
 
   feature = @feature_at(x)
   if y > @ground_at(x) {
@@ -72,6 +136,8 @@ pub fn Landscape.ending_at(self, x: Int, y: Int) -> Ending? {
 }
 
 fn is_in_isle(feature: Feature, x: Int, y: Int) -> Bool {
+  claim if feature.covers(x) { result == feature.has_rock_at(x, y) }
+
   off_center = (x - feature.middle()).abs()
   underside = isle_tip + (isle_top - isle_tip) * 2 * off_center / (feature.to - feature.from)
   feature.kind == :isle and underside <= y <= isle_top

@@ -7,5 +7,5 @@ pub fn feature(kind: Kind, from: Int, to: Int) -> Feature {
 }
 
 pub fn flats(garden: Int, features: [Feature] = []) -> Landscape {
-  Landscape { posts: [60 * span], features, garden: garden * span }
+  Landscape([60 * span], features, garden * span)
 }

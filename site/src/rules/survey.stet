@@ -1,13 +1,14 @@
 // Lays out a landscape that has the features asked for. Slopes are asked for in whole spans.
 import random { Rng }
 import ./glider { span }
-import ./landscape { Feature, Kind, Landscape, post_gap }
+import ./landscape { Feature, Kind, Landscape, are_in_order, post_gap }
 
 const spans_per_post = post_gap / span
 const lake_level = 56
 const garden_level = 90
 
 type Survey { posts: List<Int>, features: List<Feature> = [] } where posts.size > 0
+  claim are_in_order(@features, (@posts.size - 1) * post_gap)
 
 pub fn lay_out(kinds: [Kind], edit rng: Rng) -> Landscape {
   var survey = Survey { posts: [100 * span] }
@@ -20,7 +21,7 @@ pub fn lay_out(kinds: [Kind], edit rng: Rng) -> Landscape {
 
   survey.add_dunes(240, edit rng)
   survey.add_slope(garden_level, 200)
-  Landscape { posts: survey.posts, features: survey.features, garden: survey.end() }
+  Landscape(survey.posts, survey.features, survey.end())
 }
 
 fn Survey.end(self) -> Int { (@posts.size - 1) * post_gap }
