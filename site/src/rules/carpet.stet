@@ -3,6 +3,9 @@
 
 pub const knots_per_row = 5
 
+// No course has a larger carpet, and up to this size every row makes a difference to the glide.
+pub const most_knots = 320
+
 // The brief calls both a stitch and the sheltering motif a knot. In the code a knot is always a
 // stitch, and the motif is a ward.
 pub table Motif | plural: Str {

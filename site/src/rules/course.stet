@@ -1,7 +1,7 @@
 // A course is a landscape, a pattern, and a flight which shows that the one can be crossed on the
 // other.
 import random
-import ./carpet { Motif }
+import ./carpet { Motif, most_knots }
 import ./flight { Flight, replay }
 import ./glider { ticks_per_second }
 import ./landscape { Ending, Landscape }
@@ -44,6 +44,8 @@ fn Course.is_forgiving(self) -> Bool {
 
 // Weaves the shortest carpet that the weaver can land. If there's none, she tries other ground.
 pub fn weave(number: SkyNumber) -> Course {
+  claim result.knots.size <= most_knots
+
   sky = sky_of(number)
   var rng = random.new(number)
   for _ in 0..landscapes_to_try {

@@ -1,6 +1,6 @@
 // How a carpet moves through the air. It's all in whole numbers, so that a flight which has been
 // verified once goes the same way in every browser.
-import ./carpet { Motif, knots_per_row }
+import ./carpet { Motif, knots_per_row, most_knots }
 
 pub const ticks_per_second = 60
 
@@ -48,6 +48,11 @@ pub fn Glider.given(self, motif: Motif) -> Glider {
 
 // The glider one tick later, on a carpet of this area.
 pub fn Glider.drifted(self, wind: Wind, area: Size) -> Glider {
+  spec air = if @shelter > 0 { Wind {} } else { wind }
+  spec sinking = sink_rate(area) + max(@y - thin_air, 0) / 16
+  claim result.climb - @climb == (air.upward - sinking - @climb) / climb_easing
+  claim result.speed - @speed == (air.forward + cruising_speed - @speed) / speed_easing
+  claim result.x == @x + result.speed and result.y == @y + result.climb
   claim result.shelter == max(@shelter - 1, 0)
 
   felt = if @shelter > 0 { Wind {} } else { wind }
@@ -66,10 +71,24 @@ pub proof fn more_carpet_never_glides_worse(glider: Glider, wind: Wind, less: Si
   claim glider.drifted(wind, more).x == glider.drifted(wind, less).x
 }
 
-// No carpet is woven with more than 320 knots.
+// Rounding can hide the loss of a few knots for a tick, but not the loss of half the carpet.
+pub proof fn half_a_carpet_glides_worse(glider: Glider, wind: Wind, half: Size, whole: Size) {
+  require half > 0 and whole == 2 * half and whole <= most_knots
+  claim glider.drifted(wind, half).y < glider.drifted(wind, whole).y
+}
+
 pub proof fn every_row_counts(area: Size, with_another_row: Size) {
-  require with_another_row == area + knots_per_row and with_another_row <= 320
+  require with_another_row == area + knots_per_row and with_another_row <= most_knots
   claim sink_rate(with_another_row) < sink_rate(area)
+}
+
+// No motif is a dud, and none does harm.
+pub proof fn birds_lift_and_arrows_hurry(glider: Glider, wind: Wind, area: Size) {
+  spec unaided = glider.drifted(wind, area)
+  spec lifted = glider.given(:bird).drifted(wind, area)
+  spec hurried = glider.given(:arrow).drifted(wind, area)
+  claim lifted.y > unaided.y and lifted.x == unaided.x
+  claim hurried.x > unaided.x and hurried.y == unaided.y
 }
 
 pub proof fn shelter_keeps_out_any_wind(glider: Glider, wind: Wind, area: Size) {

@@ -25,6 +25,8 @@ type Trial { draft: Draft = Draft {}, glider: Glider = launch, area: Size, endin
 // In calm air she sometimes burns a stripe of one of the `decoys`, which a player then has to burn
 // too. It's none if she doesn't land with all the spare rows left, or burns too few decoys.
 pub fn propose(land: Landscape, rows: Size, decoys: [Motif], edit rng: Rng) -> Draft? {
+  claim if result is some(draft) { draft.knots.size == rows * knots_per_row }
+
   var trial = Trial { area: rows * knots_per_row }, may_burn_decoy = false, decoys_burned = 0
   while trial.ending is none and trial.draft.pulls.size < longest_flight {
     if needed_motif(land, trial.glider, trial.area) is some(motif) {
