@@ -23,9 +23,28 @@ pub type Flight {
   // Each knot that's gone was spent exactly once, in weaving order, and no other knot was.
   claim @spent == @carpet.knots[..@carpet.unravelled]
   claim 0 <= @ticks_until_knot < ticks_per_knot
+  // The route marks just those knots, and ends where the carpet is.
+  claim @route.filter_map(point => point.knot) == @spent
+  claim if @route.last() is some(point) { point.x == @glider.x and point.y == @glider.y }
+  // Every knot has had its ticks, or is still being waited for.
+  claim @carpet.unravelled * ticks_per_knot <= @route.size + @ticks_until_knot
+  // Nor can gliding save up time for a burst of taps: no two knots ever go closer together.
+  claim every tick in 0..@route.size {
+    if @route[tick].knot is not none {
+      tick + ticks_per_knot <= @route.size + @ticks_until_knot
+        and every later in tick + 1..min(tick + ticks_per_knot, @route.size) {
+          @route[later].knot is none
+        }
+    }
+  }
+  // The route that's been flown is never redrawn.
+  claim every method {
+    @route.size >= old @route.size and @route[..old @route.size] == old @route
+  }
 
 pub fn Flight.new(knots: [Motif]) -> Flight {
   claim result.carpet.knots == knots and result.carpet.unravelled == 0
+  claim result.glider == launch and result.route.is_empty() and result.ending is none
 
   Flight { carpet: Carpet(knots) }
 }
@@ -55,6 +74,12 @@ pub fn Flight.step(edit self, land: Landscape, is_pulling: Bool) {
   // The wait for the next knot always runs down, so a pull can't be ignored for long.
   claim if was_flying and not is_knot_due { @ticks_until_knot == max(old @ticks_until_knot - 1, 0) }
 
+  // The route gains one point: where the carpet now is, and the knot that it's just spent.
+  claim if was_flying {
+    knot = if is_knot_due { old @carpet.next_knot() } else { none }
+    @route == old @route + [Waypoint { x: @glider.x, y: @glider.y, knot }]
+  }
+
   // The landscape alone decides whether the flight ends, and how.
   claim if was_flying { @ending == land.ending_at(@glider.x, @glider.y) }
 
@@ -79,14 +104,43 @@ pub fn Flight.step(edit self, land: Landscape, is_pulling: Bool) {
 
 // Where the next ticks lead if the thread is left alone. It stops where the flight would end.
 pub fn Flight.forecast(self, land: Landscape, ticks: Int) -> List<Waypoint> {
-  var future = Flight { ..self, route: [] }
+  scrap = Carpet(@carpet.knots[@carpet.unravelled..])
+  var future = Flight { carpet: scrap, glider: @glider, ending: @ending }
   for _ in 0..ticks { future.step(land, false) }
   future.route
 }
 
 // Flies a fresh carpet for one tick for each item of `pulls`, which says if the button is held.
 pub fn replay(land: Landscape, knots: [Motif], pulls: [Bool]) -> Flight {
+  claim result.carpet.knots == knots
+  claim if result.ending is none {
+    result.ticks() == pulls.size
+  } else {
+    result.ticks() <= pulls.size
+  }
+
+  // A button that's held throughout undoes a knot at once, and then as often as any can go.
+  claim if pulls.all(is_pulling => is_pulling) {
+    result.carpet.unravelled == min(knots.size, result.ticks().ceil_div(ticks_per_knot))
+  }
+
   var flight = Flight(knots)
-  for is_pulling in pulls { flight.step(land, is_pulling) }
+  for tick, is_pulling in pulls {
+    invariant if pulls[..tick].all(was_pulling => was_pulling) and flight.carpet.area() > 0 {
+      flight.carpet.unravelled * ticks_per_knot == flight.ticks() + flight.ticks_until_knot
+    }
+
+    flight.step(land, is_pulling)
+  }
+
   flight
+}
+
+// No way of pressing the button spends more knots than holding it does for as long.
+pub proof fn tapping_is_no_faster(land: Landscape, knots: [Motif], taps: [Bool], hold: [Bool]) {
+  require hold.all(is_pulling => is_pulling)
+
+  spec tapped = replay(land, knots, taps)
+  spec held = replay(land, knots, hold)
+  claim if tapped.ticks() <= held.ticks() { tapped.spent.size <= held.spent.size }
 }

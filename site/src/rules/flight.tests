@@ -67,3 +67,19 @@ test "a glide ends by what it comes down on" {
   land = flats(9000, features: [feature(kind, 700, 2000)])
   expect replay(land, knots, hands_off).ending == ending
 }
+
+test "a pull between two knots undoes nothing, however long the glide before it" {
+  taps = [true, false, true, true, false, true, false, false, true]
+  flight = replay(flats(9000), List.filled(9, Motif.plain), List.filled(60, false) + taps)
+  expect flight.route[60..].map(point => if point.knot is none { "-" } else { "x" }).join("")
+    == "x----x---"
+}
+
+test "the forecast stops where the flight would, and is empty once it has" {
+  land = flats(1200, features: [feature(:isle, 200, 500)])
+  knots = List.filled(10, Motif.bird) + List.filled(240, Motif.plain)
+  now = replay(land, knots, List.filled(40, true))
+  ended = replay(land, knots, List.filled(40, true) + hands_off)
+  expect ended.ending == Ending.hit_isle and now.route + now.forecast(land, 900) == ended.route
+  expect ended.forecast(land, 900).is_empty()
+}
