@@ -3,10 +3,11 @@ import ./playing { in_the_air, land_the_first_sky, pull_for, reading, sky_color,
 
 with test_tabs
 
-// The first sky's map runs from -100 to 3,520 spans across, and is 640 spans high.
-fn map_color(tab: BrowserTab, x: F64, y: F64, map: Str = ".route") -> Text {
+// A map is 640 spans high, and runs from -100 spans across to `end`, which suits the first sky.
+fn map_color(tab: BrowserTab, x: F64, y: F64, map: Str = ".route", end: F64 = 3520.0) -> Text {
   box = tab.bounding_box(css(map))
-  color = tab.color_at(css(map), box.width * (x + 100.0) / 3620.0, box.height * (1.0 - y / 640.0))
+  across = (x + 100.0) / (end + 100.0)
+  color = tab.color_at(css(map), box.width * across, box.height * (1.0 - y / 640.0))
   "#{color.r.hex(2)}{color.g.hex(2)}{color.b.hex(2)}"
 }
 
@@ -72,4 +73,16 @@ test "a key that's held through a crash doesn't dismiss the report, or pull in t
   tab.click("Take off")
   wait(1s)
   expect reading(tab, ".left") == "24 of 24 rows"
+}
+
+test "a climb into a floating isle ends the flight, and the map shows the isle" {
+  tab = in_the_air(address: "/?sky=5")
+  pull_for(tab, 1s)
+  wait_for_report(tab)
+  expect reading(tab, ".report h2") == "Snagged on a floating isle"
+  expect tab.count(css(".earned")) == 0
+
+  // The second isle's middle is 3,890 spans away, and it hangs from 490 down to 290.
+  seen = [510.0, 470.0, 330.0, 270.0].map(y => map_color(tab, 3890.0, y, end: 5900.0))
+  expect seen == ["#1c1436", "#96604f", "#96604f", "#1c1436"]
 }

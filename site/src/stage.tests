@@ -49,3 +49,14 @@ test "a cliff is drawn as high as it is" {
   // At dawn, the ground's edge is lit in #ffd9a6.
   expect brightness_at(tab, 700, height) == 0xff + 0xd9 + 0xa6
 }
+
+test "an isle is drawn where its rock is" {
+  tab = open_game(address: "/?sky=5")
+
+  // Its tip is at (730, 290), and 110 spans above that it reaches from 637 to 823. At dusk its left
+  // side is #80507a, and the rest is in shadow.
+  expect brightness_at(tab, 643, 400) == 0x80 + 0x50 + 0x7a
+  expect brightness_at(tab, 631, 400) != 0x80 + 0x50 + 0x7a
+  expect brightness_at(tab, 829, 400) > brightness_at(tab, 817, 400) + 100
+  expect brightness_at(tab, 730, 284) > brightness_at(tab, 730, 302) + 50
+}

@@ -1,6 +1,6 @@
 // Someone's try at a course, and how it's judged.
 import ./course { Course }
-import ./flight { Flight }
+import ./flight { Flight, flown }
 import ./glider { Glider, span }
 import ./landscape { Ending }
 
@@ -24,11 +24,21 @@ pub type Attempt {
   pub readonly course: Frozen<Course>,
   pub readonly flight: Flight,
   pub readonly lanterns: List<Lantern>,
+  // Whether the thread was pulled in each tick so far.
+  pulls: ProofOnly<List<Bool>> = proof_only([]),
 }
   // The carpet that's flown is the one that was verified.
   claim @flight.carpet.knots == @course.knots
+  // So is the landscape, and the rules are those that it was verified by.
+  claim @flight == flown(@course.land, @course.knots, @pulls)
+  claim @flight.is_over(@course.land)
+  claim every method { @course == old @course }
+  // Whoever pulls just as the weaver did lands.
+  claim if @pulls == @course.pulls { @flight.ending == Ending.landed }
 
 pub fn Attempt.new(course: Frozen<Course>) -> Attempt {
+  claim result.course == course and result.pulls == []
+
   Attempt { course, flight: Flight(course.knots), lanterns: hang_lanterns(course) }
 }
 
@@ -43,7 +53,11 @@ fn hang_lanterns(course: Course) -> List<Lantern> {
 }
 
 pub fn Attempt.step(edit self, is_pulling: Bool) {
+  claim @pulls == old @pulls + [is_pulling]
+
   @flight.step(@course.land, is_pulling)
+  prove @flight == (old @flight).stepped(@course.land, is_pulling)
+  @pulls = proof_only(@pulls + [is_pulling])
   for edit lantern in @lanterns {
     if lantern.lit_at is none and lantern.is_near(@flight.glider) {
       lantern.lit_at = @flight.ticks()

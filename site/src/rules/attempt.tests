@@ -1,33 +1,33 @@
 import ./course { weave }
 import ./skies { SkyNumber }
 
-fn flown(number: SkyNumber, pulls: [Bool]) -> Attempt {
+fn attempted(number: SkyNumber, pulls: [Bool]) -> Attempt {
   var attempt = Attempt(Frozen.of(weave(number)))
   while attempt.flight.ending is none { attempt.step(pulls.get(attempt.flight.ticks()) == true) }
   attempt
 }
 
 test "flying as the weaver did earns all three seals" (number: SkyNumber) {
-  attempt = flown(number, weave(number).pulls)
+  attempt = attempted(number, weave(number).pulls)
   expect attempt.seal_count() == 3 and attempt.percent_flown() == 100
 }
 
 test "one knot more than the weaver spent loses the seal for thrift" {
   var pulls = weave(1).pulls
   pulls[pulls.size - 10] = true
-  attempt = flown(1, pulls)
+  attempt = attempted(1, pulls)
   expect Seal.all.map(seal => attempt.has_earned(seal)) == [true, true, false]
 }
 
 test "a landing that flew high over a lantern loses the seal for lanterns" {
   // This spends the first cliff's four rows of birds at the start.
-  attempt = flown(1, List.filled(80, true) + List.filled(420, false) + weave(1).pulls[500..])
+  attempt = attempted(1, List.filled(80, true) + List.filled(420, false) + weave(1).pulls[500..])
   expect attempt.lanterns_lit() < 8
   expect Seal.all.map(seal => attempt.has_earned(seal)) == [true, false, true]
 }
 
 test "a crash earns nothing, though the carpet is whole" {
-  attempt = flown(1, [])
+  attempt = attempted(1, [])
   expect attempt.flight.ending == Ending.hit_cliff and attempt.seal_count() == 0
 }
 
@@ -36,4 +36,10 @@ test "a lantern is lit from 55 spans above or below, and no further" {
   expect [44, 45, 155, 156].map(y => lantern.is_near(Glider { x: 0, y: y * span }))
     == [false, true, true, false]
   expect not lantern.is_near(Glider { x: -30 * span, y: 100 * span })
+}
+
+test "the lesson about isles stops a carpet that spends its birds before the first one" {
+  attempt = attempted(5, List.filled(60, true))
+  expect attempt.flight.ending == Ending.hit_isle and attempt.seal_count() == 0
+  expect attempt.course.land.features[0].covers(attempt.flight.glider.x)
 }

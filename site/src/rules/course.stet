@@ -2,7 +2,7 @@
 // other.
 import random
 import ./carpet { Motif, most_knots }
-import ./flight { Flight, replay }
+import ./flight { Flight, flown, replay }
 import ./glider { ticks_per_second }
 import ./landscape { Ending, Landscape }
 import ./skies { SkyNumber, sky_of }
@@ -20,8 +20,10 @@ pub type Course {
   pub readonly pulls: List<Bool>,
   pub readonly weavers_flight: Flight,
 }
-  claim @weavers_flight == replay(@land, @knots, @pulls)
+  claim @weavers_flight == flown(@land, @knots, @pulls)
   claim @weavers_flight.ending == Ending.landed
+  // She touched nothing on the way, and came down on the garden.
+  claim @weavers_flight.is_over(@land) and @weavers_flight.glider.x >= @land.garden
 
 // Flies the draft by the same rules as a player's flight, and accepts it only if it lands.
 pub fn verified(land: Landscape, draft: Draft) -> Course? {

@@ -51,6 +51,15 @@ pub fn Flight.new(knots: [Motif]) -> Flight {
 
 pub fn Flight.ticks(self) -> Int { @route.size }
 
+// Whether the route fits this landscape. It's all in open air until the flight ends, which is as
+// soon as it touches anything, and it's a landing just if what it touched is the garden.
+pub spec fn Flight.is_over(self, land: Landscape) -> Bool {
+  last = @route.last() else return @ending is none
+  (@ending is none) == land.is_open_air(last.x, last.y)
+    and (@ending == Ending.landed) == land.is_on_the_lawn(last.x, last.y)
+    and every tick in 0..@route.size - 1 { land.is_open_air(@route[tick].x, @route[tick].y) }
+}
+
 pub fn Flight.step(edit self, land: Landscape, is_pulling: Bool) {
   spec was_flying = old @ending is none
   spec is_knot_due = is_pulling and old @ticks_until_knot <= 0 and old @carpet.area() > 0
@@ -87,6 +96,7 @@ pub fn Flight.step(edit self, land: Landscape, is_pulling: Bool) {
   // short of the garden.
   claim if was_flying { (@ending is none) == land.is_open_air(@glider.x, @glider.y) }
   claim if was_flying and @ending == Ending.landed { @glider.x >= land.garden }
+  claim if (old self).is_over(land) { @is_over(land) }
 
   if @ending is not none { return }
   knot = if is_pulling and @ticks_until_knot <= 0 { @carpet.unravel() } else { none }
@@ -102,6 +112,12 @@ pub fn Flight.step(edit self, land: Landscape, is_pulling: Bool) {
   @ending = land.ending_at(@glider.x, @glider.y)
 }
 
+// `step` in a form that a claim can call.
+pub fn Flight.stepped(take self, land: Landscape, is_pulling: Bool) -> Flight {
+  @step(land, is_pulling)
+  self
+}
+
 // Where the next ticks lead if the thread is left alone. It stops where the flight would end.
 pub fn Flight.forecast(self, land: Landscape, ticks: Int) -> List<Waypoint> {
   scrap = Carpet(@carpet.knots[@carpet.unravelled..])
@@ -110,9 +126,16 @@ pub fn Flight.forecast(self, land: Landscape, ticks: Int) -> List<Waypoint> {
   future.route
 }
 
+// The flight that these pulls make.
+pub spec fn flown(land: Landscape, knots: [Motif], pulls: [Bool]) -> Flight {
+  last = pulls.last() else return Flight(knots)
+  flown(land, knots, pulls[..pulls.size - 1]).stepped(land, last)
+}
+
 // Flies a fresh carpet for one tick for each item of `pulls`, which says if the button is held.
 pub fn replay(land: Landscape, knots: [Motif], pulls: [Bool]) -> Flight {
-  claim result.carpet.knots == knots
+  claim result.carpet.knots == knots and result.is_over(land)
+  claim result == flown(land, knots, pulls)
   claim if result.ending is none {
     result.ticks() == pulls.size
   } else {
@@ -126,6 +149,7 @@ pub fn replay(land: Landscape, knots: [Motif], pulls: [Bool]) -> Flight {
 
   var flight = Flight(knots)
   for tick, is_pulling in pulls {
+    invariant flight == flown(land, knots, pulls[..tick])
     invariant if pulls[..tick].all(was_pulling => was_pulling) and flight.carpet.area() > 0 {
       flight.carpet.unravelled * ticks_per_knot == flight.ticks() + flight.ticks_until_knot
     }

@@ -72,18 +72,24 @@ pub spec fn Landscape.is_in_an_isle(self, x: Int, y: Int) -> Bool {
   any feature in @features { feature.has_rock_at(x, y) }
 }
 
+// The ground runs straight from each post to the next, and is level beyond the first and the last.
+pub spec fn Landscape.height_at(self, x: Int) -> Int {
+  before = x / post_gap
+  if x < 0 { return @posts[0] }
+  if before >= @posts.size - 1 { return @posts[@posts.size - 1] }
+  @posts[before] + (@posts[before + 1] - @posts[before]) * (x % post_gap) / post_gap
+}
+
 pub spec fn Landscape.is_open_air(self, x: Int, y: Int) -> Bool {
-  y > @ground_at(x) and not @is_in_an_isle(x, y)
+  y > @height_at(x) and not @is_in_an_isle(x, y)
+}
+
+pub spec fn Landscape.is_on_the_lawn(self, x: Int, y: Int) -> Bool {
+  x >= @garden and y <= @height_at(x)
 }
 
 pub fn Landscape.ground_at(self, x: Int) -> Int {
-  // It runs straight from each post to the next, and is level beyond the first and the last.
-  spec before = x / post_gap
-  claim if x < 0 { result == @posts[0] }
-  claim if x >= 0 and before >= @posts.size - 1 { result == @posts[@posts.size - 1] }
-  claim if x >= 0 and before < @posts.size - 1 {
-    result - @posts[before] == (@posts[before + 1] - @posts[before]) * (x % post_gap) / post_gap
-  }
+  claim result == @height_at(x)
 
   post = x.floor_div(post_gap)
   last = @posts.size - 1
@@ -115,9 +121,9 @@ pub fn Landscape.wind_at(self, x: Int) -> Wind {
 
 // How a flight ends if it reaches this point, or none if that's open air.
 pub fn Landscape.ending_at(self, x: Int, y: Int) -> Ending? {
-  spec is_down = y <= @ground_at(x)
+  spec is_down = y <= @height_at(x)
   claim (result is none) == @is_open_air(x, y)
-  claim (result == Ending.landed) == (is_down and x >= @garden)
+  claim (result == Ending.landed) == @is_on_the_lawn(x, y)
   claim (result == Ending.hit_cliff) == (is_down and @is_in(:cliff, x))
   claim (result == Ending.splashed) == (is_down and @is_in(:headwind, x))
   claim (result == Ending.hit_isle) == (not is_down and @is_in_an_isle(x, y))
