@@ -1,6 +1,6 @@
 // Someone's try at a course, and how it's judged.
 import ./course { Course }
-import ./flight { Flight, flown }
+import ./flight { Flight, Waypoint, flown }
 import ./glider { Glider, span }
 import ./landscape { Ending }
 
@@ -12,6 +12,16 @@ pub data Lantern { x: Int, y: Int, lit_at: Int? = none }
 
 fn Lantern.is_near(self, glider: Glider) -> Bool {
   (@x - glider.x).abs() <= lantern_reach / 2 and (@y - glider.y).abs() <= lantern_reach
+}
+
+spec fn Lantern.is_passed_by(self, route: [Waypoint]) -> Bool {
+  any point in route {
+    2 * (point.x - @x).abs() <= lantern_reach and (point.y - @y).abs() <= lantern_reach
+  }
+}
+
+spec fn Lantern.hangs_on(self, route: [Waypoint]) -> Bool {
+  any point in route { point.x == @x and point.y == @y }
 }
 
 pub table Seal | title: Str {
@@ -35,6 +45,12 @@ pub type Attempt {
   claim every method { @course == old @course }
   // Whoever pulls just as the weaver did lands.
   claim if @pulls == @course.pulls { @flight.ending == Ending.landed }
+  // The lanterns hang on her route, and each is lit just if this flight has passed near it.
+  claim @lanterns.size == lantern_count
+  claim every lantern in @lanterns { lantern.hangs_on(@course.weavers_flight.route) }
+  claim every lantern in @lanterns {
+    (lantern.lit_at is not none) == lantern.is_passed_by(@flight.route)
+  }
 
 pub fn Attempt.new(course: Frozen<Course>) -> Attempt {
   claim result.course == course and result.pulls == []
@@ -74,6 +90,16 @@ pub fn Attempt.percent_flown(self) -> Int { min(100 * @flight.glider.x / @course
 pub fn Attempt.has_earned(self, seal: Seal) -> Bool {
   // Crashing early, with the carpet still whole, earns nothing.
   claim if result { @flight.ending == Ending.landed }
+  claim if @flight.ending == Ending.landed {
+    result == match seal {
+      :landing => true
+      :lanterns => every lantern in @lanterns { lantern.is_passed_by(@flight.route) }
+      :thrift => @flight.spent.size <= @course.weavers_flight.spent.size
+    }
+  }
+
+  // No seal is out of reach, since flying as the weaver did earns it.
+  claim if @pulls == @course.pulls { result }
 
   if @flight.ending != Ending.landed { return false }
   match seal {
@@ -83,4 +109,9 @@ pub fn Attempt.has_earned(self, seal: Seal) -> Bool {
   }
 }
 
-pub fn Attempt.seal_count(self) -> Int { Seal.all.count(seal => @has_earned(seal)) }
+pub fn Attempt.seal_count(self) -> Int {
+  claim result == [Seal.landing, :lanterns, :thrift].count(seal => @has_earned(seal))
+  claim (result > 0) == (@flight.ending == Ending.landed)
+
+  Seal.all.count(seal => @has_earned(seal))
+}

@@ -21,6 +21,7 @@ pub type Course {
   pub readonly weavers_flight: Flight,
 }
   claim @weavers_flight == flown(@land, @knots, @pulls)
+  claim @weavers_flight.carpet.knots == @knots
   claim @weavers_flight.ending == Ending.landed
   // She touched nothing on the way, and came down on the garden.
   claim @weavers_flight.is_over(@land) and @weavers_flight.glider.x >= @land.garden
