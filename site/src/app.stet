@@ -5,10 +5,16 @@ import ./atlas { Atlas }
 import ./controls { Action }
 import ./game
 import ./help { Help }
+import ./logbook
 import ./loom { Loom }
 import ./report { Report }
 import ./sound
 import ./stage { Stage }
+
+// The logbook is only ever told what the player's own flight has earned, in the sky that's open.
+claim before logbook.record(sky, seals) {
+  game.pilot == :player and sky == game.number and seals == game.attempt.seal_count()
+}
 
 view Page() {
   <main class="dark" on.keydown={press_key(event)} on.keyup={release_key(event)}>

@@ -14,6 +14,9 @@ fn Logbook.best(self, sky: Int) -> Int {
 }
 
 fn Logbook.record(edit self, sky: Int, seals: Int) {
+  claim @best(sky) == max(old @best(sky), seals)
+  claim every other: Int { other == sky or @best(other) == (old self).best(other) }
+
   if seals <= @best(sky) { return }
   @entries.retain(entry => entry.sky != sky)
   @entries.push(Entry { sky, seals })

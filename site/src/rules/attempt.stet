@@ -1,5 +1,5 @@
 // Someone's try at a course, and how it's judged.
-import ./course { Course }
+import ./course { Course, weave }
 import ./flight { Flight, Waypoint, flown }
 import ./glider { Glider, span }
 import ./landscape { Ending }
@@ -115,3 +115,6 @@ pub fn Attempt.seal_count(self) -> Int {
 
   Seal.all.count(seal => @has_earned(seal))
 }
+
+// A claim about the page's attempt needs to be shown that there can be one.
+pub spec fn first_attempt() -> Attempt { Attempt(Frozen.of(weave(1))) }

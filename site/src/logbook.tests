@@ -1,0 +1,63 @@
+import test_tabs { BrowserTab, css, wait }
+import ./playing { in_the_air, land_the_first_sky, open_game, pull_for, reading, wait_for_report }
+
+with test_tabs
+
+// It follows the weaver, and then wastes three knots on the way down to the garden.
+fn land_the_second_sky_wastefully(tab: BrowserTab) {
+  wait(4s)
+  for (pull, glide) in [
+    (2s, 200ms),
+    (600ms, 400ms),
+    (600ms, 400ms),
+    (600ms, 6400ms),
+    (1600ms, 1400ms),
+  ] {
+    pull_for(tab, pull)
+    wait(glide)
+  }
+
+  pull_for(tab, 1s)
+  wait_for_report(tab)
+}
+
+fn seals_shown(tab: BrowserTab) -> List<Int> {
+  tab.press("s")
+  List.filled_by(6, index => tab.count(css(".sky-card:nth-child({index + 1}) .won")))
+}
+
+test "a landing is entered under its own sky, with just the seals that it earned" {
+  set_time_limit(120s)
+  tab = in_the_air(address: "/?sky=2")
+  land_the_second_sky_wastefully(tab)
+  expect reading(tab, ".earned b") == "Land in the garden | Light every lantern"
+  expect seals_shown(tab) == [0, 2, 0, 0, 0, 0]
+
+  // The first lesson still hasn't been landed, so it's the one that's offered.
+  later = open_game()
+  expect reading(later, "h2") == "First Feathers" and seals_shown(later) == [0, 2, 0, 0, 0, 0]
+}
+
+test "a crash adds no seals, and takes none away" {
+  tab = in_the_air()
+  seals = each(0, 2)
+  tab.store(:local, "logbook", "\{\"entries\":[\{\"sky\":1,\"seals\":{seals}}]}")
+  wait_for_report(tab)
+  expect reading(tab, ".report h2") == "Stopped by a cliff"
+  expect seals_shown(tab) == [seals, 0, 0, 0, 0, 0]
+}
+
+test "a landing keeps what another tab entered during the flight" {
+  set_time_limit(120s)
+  tab = in_the_air()
+  elsewhere = `{"entries":[{"sky":1,"seals":1},{"sky":4,"seals":2}]}`
+  tab.store(:local, "logbook", elsewhere, is_heard: false)
+  land_the_first_sky(tab)
+  expect seals_shown(tab) == [3, 0, 0, 2, 0, 0]
+}
+
+test "once every lesson has been landed, the page opens on the first wild sky" {
+  entries = List.filled_by(6, index => "\{\"sky\":{index + 1},\"seals\":1}")
+  open_game().store(:local, "logbook", "\{\"entries\":[{entries.join(",")}]}")
+  expect reading(open_game(), ".eyebrow") == "Test flight 7"
+}
