@@ -22,6 +22,50 @@ test "the button and the sky pull too, until the pointer is let go anywhere" {
   expect reading(tab, ".left") == "21 of 24 rows"
 }
 
+test "a right click neither takes off nor pulls, where a left click does both" {
+  target = css(each(".pull", ".sky"))
+  tab = open_game()
+  tab.right_click(target)
+  expect tab.is_visible("Take off")
+  tab.click(target)
+  wait(400ms)
+  tab.right_click(target)
+  wait(400ms)
+  expect not tab.is_visible("Take off") and reading(tab, ".left") == "24 of 24 rows"
+  tab.click(target)
+  wait(400ms)
+  expect reading(tab, ".left") == "23.8 of 24 rows"
+}
+
+test "no other key pulls, apart from Enter on the gold button" {
+  tab = in_the_air()
+  for key in ["enter", "a", "up", "shift"] { tab.press(key) }
+  wait(400ms)
+  expect reading(tab, ".left") == "24 of 24 rows"
+  tab.focus("Hold to pull")
+  tab.key_down("enter")
+  wait(1s)
+  tab.key_up("enter")
+  wait(400ms)
+  expect reading(tab, ".left") == "21 of 24 rows"
+}
+
+test "a touch that's interrupted lets go" {
+  tab = in_the_air()
+  tab.finger_down(css(each(".pull", ".sky")), 40.0, 20.0)
+  wait(1s)
+  tab.cancel_touch()
+  wait(1s)
+  expect reading(tab, ".left") == "21 of 24 rows"
+}
+
+test "taps aren't saved up, so drumming on the button is no faster than holding it" {
+  tab = in_the_air()
+  for _ in 0..6 { tab.press("space") }
+  wait(1s)
+  expect reading(tab, ".left") == "23.8 of 24 rows"
+}
+
 test "a tap between two frames pulls one knot" {
   tab = in_the_air()
   tab.press("space")
@@ -44,6 +88,15 @@ test "the press that takes off costs no carpet, however long it's held" {
   tab.key_repeat("space")
   wait(1s)
   expect not tab.is_visible("Take off") and reading(tab, ".left") == "24 of 24 rows"
+}
+
+test "the press that ends a pause costs no carpet, and nor does a tap just before the pause" {
+  tab = in_the_air()
+  tab.press("space")
+  tab.press("p")
+  tab.focus("Hold to pull")
+  pull_for(tab, 1s)
+  expect not tab.is_visible("Paused") and reading(tab, ".left") == "24 of 24 rows"
 }
 
 test "leaving the tab in the middle of a pull pauses the flight, and lets go" {

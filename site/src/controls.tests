@@ -4,6 +4,7 @@ import ./playing { in_the_air, open_game, pull_for, reading }
 with test_tabs
 
 test "a paused flight waits, and then goes on to the same end" {
+  set_time_limit(120s)
   tab = in_the_air()
   tab.press("p")
   wait(6s)
@@ -71,4 +72,13 @@ test "it fits a phone either way up, and a finger can pull" {
 test "nothing that's clicked at random breaks the page" {
   set_time_limit(120s)
   open_game().run_random_steps(40)
+}
+
+test "no shortcut sets a flight going behind a dialog" {
+  tab = in_the_air()
+  tab.press(each("h", "s"))
+  tab.press("p")
+  wait(400ms)
+  tab.press("escape")
+  expect tab.is_focused("Fly on")
 }

@@ -69,6 +69,11 @@ pub fn fly_on() {
 }
 
 pub fn press_pointer(event: PointerEvent) {
+  // A right or middle click neither pulls the thread nor takes off.
+  claim if event.button != 0 {
+    @grips == old @grips and @was_tapped == old @was_tapped and @phase == old @phase
+  }
+
   if event.button == 0 { press(:pointer(event.id)) }
 }
 
