@@ -8,6 +8,9 @@ pub const launch = Glider { x: 0, y: 280 * span }
 // A knot takes this long to come undone, so tapping the button is no faster than holding it.
 pub const ticks_per_knot = 4
 
+// Not even a whole carpet of arrows goes further than this in a tick.
+const top_speed = 8 * span
+
 // Where the carpet was after a tick, and the knot that it spent in that tick.
 pub data Waypoint { x: Int, y: Int, knot: Motif? }
 
@@ -37,6 +40,10 @@ pub type Flight {
         }
     }
   }
+  // It always moves on, and never so far in a tick that it could jump a cliff or an isle. The
+  // drag of the ticks between two knots takes back what an arrow gave.
+  claim @glider.speed > 0
+    and @glider.speed <= top_speed - 130 * (ticks_per_knot - 1 - @ticks_until_knot)
   // The route that's been flown is never redrawn.
   claim every method {
     @route.size >= old @route.size and @route[..old @route.size] == old @route
@@ -121,7 +128,13 @@ pub fn Flight.stepped(take self, land: Landscape, is_pulling: Bool) -> Flight {
 // Where the next ticks lead if the thread is left alone. It stops where the flight would end.
 pub fn Flight.forecast(self, land: Landscape, ticks: Int) -> List<Waypoint> {
   scrap = Carpet(@carpet.knots[@carpet.unravelled..])
-  var future = Flight { carpet: scrap, glider: @glider, ending: @ending }
+  var future = Flight {
+    carpet: scrap,
+    glider: @glider,
+    ending: @ending,
+    ticks_until_knot: @ticks_until_knot,
+  }
+
   for _ in 0..ticks { future.step(land, false) }
   future.route
 }

@@ -83,3 +83,13 @@ test "the forecast stops where the flight would, and is empty once it has" {
   expect ended.ending == Ending.hit_isle and now.route + now.forecast(land, 900) == ended.route
   expect ended.forecast(land, 900).is_empty()
 }
+
+test "a headwind holds back a glide, warm air lifts it, and a squall beats it down" {
+  (knots, glide) = (List.filled(250, Motif.plain), List.filled(60, false))
+  [calm, headwind, thermal, squall] = [Kind.cliff, :headwind, :thermal, :squall].map(
+    kind => replay(flats(9000, features: [feature(kind, 0, 900)]), knots, glide).glider
+  ) else panic("there are four")
+  expect calm.x == 150 * span and headwind.x < calm.x - 50 * span
+  expect thermal.x == calm.x and thermal.y > launch.y + 20 * span
+  expect squall.y < calm.y - 100 * span
+}
