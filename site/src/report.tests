@@ -86,3 +86,21 @@ test "a climb into a floating isle ends the flight, and the map shows the isle" 
   seen = [510.0, 470.0, 330.0, 270.0].map(y => map_color(tab, 3890.0, y, end: 5900.0))
   expect seen == ["#1c1436", "#96604f", "#96604f", "#1c1436"]
 }
+
+// The line is about a pixel wide, so this looks a pixel above and below too. Unlike the sky, it has
+// plenty of red, which is what colors sort by.
+fn is_on_route(tab: BrowserTab, x: F64, y: F64) -> Bool {
+  [y - 4.0, y, y + 4.0].any(height => map_color(tab, x, height) > "#800000")
+}
+
+test "the map shows the glide that was flown, and not the weaver's" {
+  tab = in_the_air()
+  pull_for(tab, 400ms)
+  wait_for_report(tab)
+
+  // Six birds took it over the weaver's route, and then it sank under her climb.
+  for (x, y) in [(252.0, 319.0), (377.0, 300.0), (520.0, 275.0)] {
+    expect is_on_route(tab, x, y)
+    expect not is_on_route(tab, x, y + 20.0) and not is_on_route(tab, x, y - 20.0)
+  }
+}
