@@ -93,3 +93,12 @@ test "a headwind holds back a glide, warm air lifts it, and a squall beats it do
   expect thermal.x == calm.x and thermal.y > launch.y + 20 * span
   expect squall.y < calm.y - 100 * span
 }
+
+test "rows that are burned after a headwind cost height" {
+  land = flats(9000, features: [feature(:headwind, 0, 50)])
+  (knots, settle) = (List.filled(240, Motif.plain), List.filled(130, false))
+  burn = List.filled(each(1, 8) * 20, true)
+  kept = replay(land, knots, settle + List.filled(burn.size + 60, false))
+  burned = replay(land, knots, settle + burn + List.filled(60, false))
+  expect burned.glider.y < kept.glider.y
+}
