@@ -55,6 +55,10 @@ pub fn Glider.drifted(self, wind: Wind, area: Size) -> Glider {
   claim result.x == @x + result.speed and result.y == @y + result.climb
   claim result.shelter == max(@shelter - 1, 0)
 
+  // It goes on changing until it's just what the air and the area give, whatever came before.
+  claim (result.climb == @climb) == (@climb == air.upward - sinking)
+  claim (result.speed == @speed) == (@speed == air.forward + cruising_speed)
+
   felt = if @shelter > 0 { Wind {} } else { wind }
   thinness = max(@y - thin_air, 0) / 16
   speed = eased(@speed, cruising_speed + felt.forward, speed_easing)
@@ -80,6 +84,13 @@ pub proof fn half_a_carpet_glides_worse(glider: Glider, wind: Wind, half: Size, 
 pub proof fn every_row_counts(area: Size, with_another_row: Size) {
   require with_another_row == area + knots_per_row and with_another_row <= most_knots
   claim sink_rate(with_another_row) < sink_rate(area)
+}
+
+// A player who burns a row in a steady glide pays for it in height, from the first tick.
+pub proof fn a_steady_glide_feels_every_row(glider: Glider, wind: Wind, less: Size, more: Size) {
+  require less + knots_per_row <= more <= most_knots
+  require glider.drifted(wind, more).climb == glider.climb
+  claim glider.drifted(wind, less).y < glider.drifted(wind, more).y
 }
 
 // No motif is a dud, and none does harm.

@@ -34,3 +34,13 @@ test "no number of birds climbs far into the thin air" {
     expect glider.y < 630 * span
   }
 }
+
+test "in still air, any carpet settles on the glide for its area, whatever it's been through" (
+  area: u8,
+  climb: i16,
+  speed: i16,
+) {
+  // It starts low enough that no climb takes it into the thin air.
+  settled = after(Glider { x: 0, y: -2000 * span, speed, climb }, 600, area: area)
+  expect (settled.speed, settled.climb) == (cruising_speed, -sink_rate(area))
+}
