@@ -30,7 +30,7 @@ test "a landing is reported with its seals, its scrap and its route" {
   expect [6, 7, 8, 23].map(row => knots_in_scrap(tab, row)) == [0, 1, 5, 5]
 
   // These are the first climb, the first cliff, the garden and the place where it landed.
-  seen = [(465.0, 300.0), (700.0, 250.0), (3000.0, 40.0), (3196.0, 90.0)].map(
+  seen = [(465.0, 290.0), (700.0, 250.0), (3000.0, 40.0), (3196.0, 90.0)].map(
     ((x, y)) => map_color(tab, x, y)
   )
   expect seen == ["#4ff0e0", "#96604f", "#4a9e62", "#ffffff"]
@@ -51,7 +51,7 @@ test "a crash earns nothing, and the next flight has a whole carpet" {
   expect reading(tab, ".summary").starts_with("4.0 seconds in the air.")
   expect reading(tab, ".seals small") == "20% of the way | 0 of 8 lit | She landed with 16 rows"
   expect tab.count(css(".earned")) == 0
-  expect map_color(tab, 465.0, 300.0) != "#4ff0e0"
+  expect map_color(tab, 465.0, 290.0) != "#4ff0e0"
   expect map_color(tab, 325.0, 235.0) == "#1c1436"  // The first lantern is dark.
   if each(true, false) { tab.click("Fly again") } else { tab.press("escape") }
   expect reading(tab, ".left") == "24 of 24 rows" and tab.is_visible("Take off")

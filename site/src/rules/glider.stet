@@ -50,8 +50,8 @@ pub fn Glider.given(self, motif: Motif) -> Glider {
 pub fn Glider.drifted(self, wind: Wind, area: Size) -> Glider {
   spec air = if @shelter > 0 { Wind {} } else { wind }
   spec sinking = sink_rate(area) + max(@y - thin_air, 0) / 16
-  claim result.climb - @climb == (air.upward - sinking - @climb) / climb_easing
-  claim result.speed - @speed == (air.forward + cruising_speed - @speed) / speed_easing
+  claim closes(air.upward - sinking - @climb, result.climb - @climb, climb_easing)
+  claim closes(air.forward + cruising_speed - @speed, result.speed - @speed, speed_easing)
   claim result.x == @x + result.speed and result.y == @y + result.climb
   claim result.shelter == max(@shelter - 1, 0)
 
@@ -66,7 +66,17 @@ pub fn Glider.drifted(self, wind: Wind, area: Size) -> Glider {
   Glider { x: @x + speed, y: @y + climb, speed, climb, shelter: max(@shelter - 1, 0) }
 }
 
-fn eased(value: Int, target: Int, easing: Int) -> Int { value + (target - value) / easing }
+// Whether a change is one tick's share of a gap. Only a gap that's closed has a share of nothing.
+spec fn closes(gap: Int, change: Int, easing: Int) -> Bool {
+  if gap == 0 { return change == 0 }
+  (change > 0) == (gap > 0) and change.abs() == max(gap.abs() / easing, 1)
+}
+
+// It moves by at least one, or rounding would stop it short of the target for good.
+fn eased(value: Int, target: Int, easing: Int) -> Int {
+  gap = target - value
+  value + if gap.abs() < easing { gap.clamp(-1, 1) } else { gap / easing }
+}
 
 pub proof fn more_carpet_never_glides_worse(glider: Glider, wind: Wind, less: Size, more: Size) {
   require less <= more
@@ -75,7 +85,7 @@ pub proof fn more_carpet_never_glides_worse(glider: Glider, wind: Wind, less: Si
   claim glider.drifted(wind, more).x == glider.drifted(wind, less).x
 }
 
-// Rounding can hide the loss of a few knots for a tick, but not the loss of half the carpet.
+// Until a glide is steady, rounding can hide the loss of some rows, but not of half the carpet.
 pub proof fn half_a_carpet_glides_worse(glider: Glider, wind: Wind, half: Size, whole: Size) {
   require half > 0 and whole == 2 * half and whole <= most_knots
   claim glider.drifted(wind, half).y < glider.drifted(wind, whole).y

@@ -8,8 +8,8 @@ fn after(take glider: Glider, ticks: Int, area: Size = 200, wind: Wind = Wind {}
 expect sink_rate(0) == 2720 and sink_rate(48) == 720 and sink_rate(288) == 320
 
 test "a scrap sinks about twice as far as a whole carpet" {
-  expect (start.y - after(start, 300, area: 250).y) / span == 87
-  expect (start.y - after(start, 300, area: 50).y) / span == 189
+  expect (start.y - after(start, 300, area: 250).y) / span == 91
+  expect (start.y - after(start, 300, area: 50).y) / span == 193
 }
 
 test "a bird gains only height, an arrow only distance, and plain wool nothing" {
