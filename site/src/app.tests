@@ -141,3 +141,15 @@ test "muting is remembered" {
   tab.click("Unmute")
   expect tab.is_visible("Mute")
 }
+
+// A browser sends no pointerup until the last button is up, and reports any other as a move.
+test "letting go of the main button stops the pull, though another is still held" {
+  target = css(each(".pull", ".sky"))
+  tab = in_the_air()
+  tab.point_at(target, 40.0, 20.0)
+  tab.pointer_down()
+  wait(1s)
+  tab.fire_event(target, "pointermove")
+  wait(1s)
+  expect reading(tab, ".left") == "21 of 24 rows"
+}
