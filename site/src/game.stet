@@ -1,4 +1,5 @@
 // The state of the game that's being played, and the clock that drives it.
+import browser
 import router
 import ./logbook
 import ./rules/attempt { Attempt }
@@ -75,6 +76,30 @@ pub fn press_pointer(event: PointerEvent) {
   }
 
   if event.button == 0 { press(:pointer(event.id)) }
+}
+
+// A mouse sends pointerdown only for its first button, and pointerup only for its last. A button
+// that goes down or up in between comes as a move.
+pub fn move_pointer(event: PointerEvent) {
+  mouse = browser.event_of(event.handle)?.as<MouseEvent>() else panic("a move is a mouse event")
+  follow_buttons(:pointer(event.id), event.button, mouse.buttons)
+}
+
+// `changed` is 0 if the main button has just gone down or up. `held` has a bit for each button
+// that's down, and the lowest is the main one's.
+fn follow_buttons(grip: Grip, changed: Int, held: Int) {
+  spec is_pressed = changed == 0 and held % 2 == 1 and held > 1
+
+  // Whatever the other buttons do, the thread is held from the main one's press until its release.
+  claim if held % 2 == 0 { not @grips.has(grip) }
+  claim if is_pressed and old @phase == :flying and @pilot == :player { @grips.has(grip) }
+  claim if held % 2 == 1 and not is_pressed { @grips == old @grips }
+
+  // Nothing else pulls or takes off, and no other key or finger is disturbed.
+  claim if not is_pressed { @was_tapped == old @was_tapped and @phase == old @phase }
+  claim every other: Grip {
+    other == grip or @grips.has(other) == (old @grips).has(other)
+  }
 }
 
 pub fn press_key(event: KeyEvent) {

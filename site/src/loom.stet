@@ -28,13 +28,13 @@ pub view Loom() {
   </section>
 }
 
-// The empty handler for moves makes the button hear a release that happens outside it.
+// The handler for moves also makes the button hear a release that happens outside it.
 view PullButton() {
   <button
     class="pull primary"
     class.held={game.is_pulling}
     on.pointerdown={game.press_pointer(event)}
-    on.pointermove={}
+    on.pointermove={game.move_pointer(event)}
     on.pointerup={game.let_go(:pointer(event.id))}
     on.pointercancel={game.let_go(:pointer(event.id))}
     on.contextmenu.prevent={}

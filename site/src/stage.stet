@@ -15,7 +15,7 @@ pub view Stage() {
       aria-label="The carpet and the sky ahead"
       on.mount={await paint_sky(element)}
       on.pointerdown={game.press_pointer(event)}
-      on.pointermove={}
+      on.pointermove={game.move_pointer(event)}
       on.pointerup={game.let_go(:pointer(event.id))}
       on.pointercancel={game.let_go(:pointer(event.id))}
       on.contextmenu.prevent={}
