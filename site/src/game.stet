@@ -95,11 +95,15 @@ fn follow_buttons(grip: Grip, changed: Int, held: Int) {
   claim if is_pressed and old @phase == :flying and @pilot == :player { @grips.has(grip) }
   claim if held % 2 == 1 and not is_pressed { @grips == old @grips }
 
-  // Nothing else pulls or takes off, and no other key or finger is disturbed.
+  // Nothing else pulls or takes off, and a key or finger that's pulling goes on doing so.
   claim if not is_pressed { @was_tapped == old @was_tapped and @phase == old @phase }
-  claim every other: Grip {
-    other == grip or @grips.has(other) == (old @grips).has(other)
+  claim if old @phase == :flying {
+    every other: Grip {
+      other == grip or @grips.has(other) == (old @grips).has(other)
+    }
   }
+
+  if held % 2 == 0 { let_go(grip) } else if changed == 0 and held > 1 { press(grip) }
 }
 
 pub fn press_key(event: KeyEvent) {
