@@ -82,3 +82,13 @@ test "no shortcut sets a flight going behind a dialog" {
   tab.press("escape")
   expect tab.is_focused("Fly on")
 }
+
+test "clicking Skies while Space is held doesn't choose a sky, and so lose the flight" {
+  tab = in_the_air()
+  tab.key_down("space")
+  wait(1s)
+  tab.click("Skies")
+  tab.key_repeat("space")
+  tab.key_up("space")
+  expect tab.is_visible("Choose a sky") and reading(tab, ".left") == "21 of 24 rows"
+}
