@@ -1,4 +1,4 @@
-import test_tabs { css, wait }
+import test_tabs { BrowserTab, css, wait }
 import ./playing { in_the_air, open_game, pull_for, reading }
 
 with test_tabs
@@ -91,4 +91,31 @@ test "clicking Skies while Space is held doesn't choose a sky, and so lose the f
   tab.key_repeat("space")
   tab.key_up("space")
   expect tab.is_visible("Choose a sky") and reading(tab, ".left") == "21 of 24 rows"
+}
+
+// Lets a key that's down repeat, and then lets it go.
+fn is_unmoved_by_held(tab: BrowserTab, key: Str) -> Bool {
+  before = tab.screen()
+  tab.key_repeat(key)
+  tab.key_up(key)
+  tab.screen() == before
+}
+
+test "a key that was pulling presses no button that the focus moves to" {
+  set_time_limit(120s)
+  key = each("space", "enter")
+  tab = in_the_air()
+  tab.focus("Hold to pull")
+  tab.key_down(key)
+  tab.click(each("Skies", "Pause", "Start over", "Mute", "How to fly"))
+  expect is_unmoved_by_held(tab, key)
+}
+
+test "holding Enter on a button presses it once, and not the one that comes after it" {
+  set_time_limit(120s)
+  tab = in_the_air()
+  tab.focus(each("Skies", "Pause", "Start over", "Mute"))
+  before = tab.screen()
+  tab.key_down("enter")
+  expect tab.screen() != before and is_unmoved_by_held(tab, "enter")
 }
