@@ -1,4 +1,5 @@
 // What the toolbar and the keyboard can do, apart from pulling the thread.
+import browser
 import widgets/shortcuts
 import ./game
 import ./sound
@@ -43,4 +44,13 @@ fn open(chosen: Dialog) {
 pub fn close_dialog() {
   @dialog = none
   if game.phase is :ready | :paused { Window.focus("fly") }
+}
+
+// A key that's still held mustn't press a button that the focus has moved to. This listens on the
+// document, since a dialog keeps its keys from the page's handlers.
+task ignore_held_keys {
+  document.on_keydown(event => {
+    is_on_a_button = document.active_element?.tag_name == "BUTTON"
+    if event.repeat and event.key is " " | "Enter" and is_on_a_button { event.prevent_default() }
+  }, capture: true)
 }

@@ -1,4 +1,4 @@
-import test_tabs { BrowserTab, css, wait }
+import test_tabs { BrowserTab, css, role, wait }
 import ./playing { in_the_air, open_game, pull_for, reading }
 
 with test_tabs
@@ -93,12 +93,18 @@ test "clicking Skies while Space is held doesn't choose a sky, and so lose the f
   expect tab.is_visible("Choose a sky") and reading(tab, ".left") == "21 of 24 rows"
 }
 
+// Any key brings up the tooltip of the button that has the focus.
+fn screen_without_tooltip(tab: BrowserTab) -> List<Text> {
+  tips = tab.texts(role(:tooltip))
+  tab.screen().lines().filter(line => not tips.has(line)).map(line => "{line}")
+}
+
 // Lets a key that's down repeat, and then lets it go.
 fn is_unmoved_by_held(tab: BrowserTab, key: Str) -> Bool {
-  before = tab.screen()
+  before = screen_without_tooltip(tab)
   tab.key_repeat(key)
   tab.key_up(key)
-  tab.screen() == before
+  screen_without_tooltip(tab) == before
 }
 
 test "a key that was pulling presses no button that the focus moves to" {
@@ -115,7 +121,7 @@ test "holding Enter on a button presses it once, and not the one that comes afte
   set_time_limit(120s)
   tab = in_the_air()
   tab.focus(each("Skies", "Pause", "Start over", "Mute"))
-  before = tab.screen()
+  before = screen_without_tooltip(tab)
   tab.key_down("enter")
-  expect tab.screen() != before and is_unmoved_by_held(tab, "enter")
+  expect screen_without_tooltip(tab) != before and is_unmoved_by_held(tab, "enter")
 }

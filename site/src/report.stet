@@ -21,7 +21,7 @@ pub view Report(ending: Ending) {
     class="report"
     aria-label="Landing report"
     on.close={game.start_over()}
-    on.keydown={press_key(event)}
+    on.keydown={controls.press_shortcut(event)}
   >
     <hgroup>
       <p class="eyebrow">"Landing report · {game.sky.name}"</p>
@@ -43,12 +43,6 @@ pub view Report(ending: Ending) {
       }
     </footer>
   </dialog.AlertDialog>
-}
-
-fn press_key(event: KeyEvent) {
-  // A key that's still held from the flight mustn't press a button here.
-  if event.repeat and event.key is " " | "Enter" { event.prevent_default() }
-  controls.press_shortcut(event)
 }
 
 view Seals(attempt: Attempt) {
