@@ -104,3 +104,10 @@ test "the map shows the glide that was flown, and not the weaver's" {
     expect not is_on_route(tab, x, y + 20.0) and not is_on_route(tab, x, y - 20.0)
   }
 }
+
+test "on a phone that's on its side, the report opens at its headline" {
+  tab = in_the_air()
+  tab.resize(740, 360)
+  wait_for_report(tab)
+  expect tab.bounding_box(css(".report h2")).y >= 0.0
+}
