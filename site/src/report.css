@@ -1,4 +1,4 @@
-.report { width: min(54rem, 100vw - 1.5rem) }
+.report { width: min(54rem, 100vw - 1.5rem); padding-bottom: 0 }
 hgroup { text-align: center }
 .summary { color: var(--faded) }
 
@@ -19,6 +19,9 @@ canvas { display: block; width: 100%; contain: size }
 .scrap { height: 132px }
 .route { height: 160px; border-radius: 0.5rem }
 
+/* If the buttons were below the fold, focusing one would scroll the headline away. */
+footer { position: sticky; bottom: 0; padding-block: 0.5rem 0.9rem; background: var(--panel) }
+
 @media (max-width: 640px), (max-height: 680px) {
   .scrap { height: 78px }
   .route { height: 110px }
@@ -26,4 +29,12 @@ canvas { display: block; width: 100%; contain: size }
 
 @media (max-width: 640px) {
   .seals { display: grid }
+}
+
+@media (max-height: 480px) and (min-width: 641px) {
+  .report { padding-top: 0.5rem }
+  .figures { display: grid; grid-template-columns: 2fr 3fr; gap: 1rem; align-items: end }
+  figure { margin: 0 }
+  .route { height: 78px }
+  footer { margin: 0; padding-bottom: 0.5rem }
 }

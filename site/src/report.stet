@@ -29,8 +29,7 @@ pub view Report(ending: Ending) {
       <p class="summary">{words.summary(game.attempt)}</p>
     </hgroup>
     <Seals attempt={game.attempt}/>
-    <Scrap/>
-    <Route/>
+    <div class="figures"><Scrap/><Route/></div>
     <footer>
       if ending == :landed {
         <button on.click={game.start_over()}>"Fly again"</button>

@@ -105,9 +105,11 @@ test "the map shows the glide that was flown, and not the weaver's" {
   }
 }
 
-test "on a phone that's on its side, the report opens at its headline" {
+test "on a phone that's on its side, the report shows its headline, scrap and route" {
   tab = in_the_air()
   tab.resize(740, 360)
   wait_for_report(tab)
   expect tab.bounding_box(css(".report h2")).y >= 0.0
+  buttons = tab.bounding_box(css(".report footer"))
+  expect tab.bounding_boxes(css(".scrap, .route")).all(box => box.y + box.height <= buttons.y)
 }

@@ -39,6 +39,11 @@ small { color: var(--faded) }
   .stage:has(.notice) .progress { top: auto; bottom: 0.4rem }
 }
 
+@media (max-width: 380px) {
+  .notice:not(.banner) { column-gap: 0.5rem; padding: 0.75rem }
+  .notice button { padding-inline: 0.75rem }
+}
+
 /* In a short, wide window, the briefing would hide the rider if it stayed on the left. */
 @media (480px < height <= 740px) and (min-width: 941px) {
   .notice:not(.banner) { justify-self: end; margin-top: 3rem }
