@@ -103,13 +103,24 @@ pub proof fn a_steady_glide_feels_every_row(glider: Glider, wind: Wind, less: Si
   claim glider.drifted(wind, less).y < glider.drifted(wind, more).y
 }
 
-// No motif is a dud, and none does harm.
+// A bird changes only the height that's reached, and an arrow only the distance.
 pub proof fn birds_lift_and_arrows_hurry(glider: Glider, wind: Wind, area: Size) {
   spec unaided = glider.drifted(wind, area)
   spec lifted = glider.given(:bird).drifted(wind, area)
   spec hurried = glider.given(:arrow).drifted(wind, area)
   claim lifted.y > unaided.y and lifted.x == unaided.x
   claim hurried.x > unaided.x and hurried.y == unaided.y
+}
+
+// Each magic motif is worth the knot that it costs, even the carpet's last.
+pub proof fn no_motif_is_a_dud(glider: Glider, wind: Wind, before: Size, after: Size) {
+  require before == after + 1 and glider.shelter >= 0
+
+  spec unaided = glider.drifted(wind, before)
+  spec warded = glider.given(:ward)
+  claim glider.given(:bird).drifted(wind, after).y > unaided.y
+  claim glider.given(:arrow).drifted(wind, after).x > unaided.x
+  claim warded.drifted(wind, after) == warded.drifted(Wind {}, after)
 }
 
 pub proof fn shelter_keeps_out_any_wind(glider: Glider, wind: Wind, area: Size) {
