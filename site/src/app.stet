@@ -11,9 +11,11 @@ import ./report { Report }
 import ./sound
 import ./stage { Stage }
 
-// The logbook is only ever told what the player's own flight has earned, in the sky that's open.
+// The logbook is only ever told what the player's own flight has earned, in the sky that it flew.
 claim before logbook.record(sky, seals) {
-  game.pilot == :player and sky == game.number and seals == game.attempt.seal_count()
+  game.attempt.pilot == :player
+    and sky == game.attempt.course.sky
+    and seals == game.attempt.seal_count()
 }
 
 view Page() {

@@ -16,16 +16,14 @@ const longest_frame_ms = 250.0
 // A flight stays `down` for a moment, to show where it ended, before it's `reported`.
 pub type Phase = ready | flying | paused | down | reported
 
-pub type Pilot = player | weaver
-
 // The thread can be held by several things at once, and is pulled until they've all let go.
 pub type Grip = key(Text) | pointer(Int)
 
-pub var number = sky_in_address() else logbook.next_to_fly()
+pub var attempt = Attempt(Frozen.of(weave(sky_in_address() else logbook.next_to_fly())), :player)
+pub live number = @attempt.course.sky
 pub live sky = sky_of(@number)
-pub var attempt = Attempt(Frozen.of(weave(@number)))
+pub live pilot = @attempt.pilot
 pub var phase = Phase.ready
-pub var pilot = Pilot.player
 
 // Frames fall between ticks. To move smoothly, the rider is drawn this fraction of a tick ago.
 pub var lag = 0.0
@@ -43,24 +41,22 @@ var was_tapped = false
 fn sky_in_address() -> SkyNumber? { SkyNumber.of(try router.query("sky")?.to_int()) }
 
 pub fn choose(chosen: SkyNumber) {
-  @number = chosen
-  @attempt = Attempt(Frozen.of(weave(chosen)))
+  @attempt = Attempt(Frozen.of(weave(chosen)), :player)
   start_over()
   router.replace("?sky={chosen}")
 }
 
 pub fn start_over() {
-  @attempt = Attempt(@attempt.course)
+  @attempt = Attempt(@attempt.course, :player)
   let_go_of_all()
   @lag = 0.0
-  @pilot = :player
   @phase = :ready
 }
 
 // Plays back the flight that the carpet was woven from.
 pub fn watch_the_weaver() {
   start_over()
-  @pilot = :weaver
+  @attempt = Attempt(@attempt.course, :weaver)
   fly_on()
 }
 

@@ -30,7 +30,10 @@ pub table Seal | title: Str {
   thrift       | "Keep as much as the weaver"
 }
 
+pub type Pilot = player | weaver
+
 pub type Attempt {
+  pub readonly pilot: Pilot,
   pub readonly course: Frozen<Course>,
   pub readonly flight: Flight,
   pub readonly lanterns: List<Lantern>,
@@ -42,7 +45,8 @@ pub type Attempt {
   // So is the landscape, and the rules are those that it was verified by.
   claim @flight == flown(@course.land, @course.knots, @pulls)
   claim @flight.is_over(@course.land)
-  claim every method { @course == old @course }
+  // Nobody takes over a flight that someone else began.
+  claim every method { @course == old @course and @pilot == old @pilot }
   // Whoever pulls just as the weaver did lands.
   claim if @pulls == @course.pulls { @flight.ending == Ending.landed }
   // The lanterns hang on her route, and each is lit just if this flight has passed near it.
@@ -52,10 +56,10 @@ pub type Attempt {
     (lantern.lit_at is not none) == lantern.is_passed_by(@flight.route)
   }
 
-pub fn Attempt.new(course: Frozen<Course>) -> Attempt {
-  claim result.course == course and result.pulls == []
+pub fn Attempt.new(course: Frozen<Course>, pilot: Pilot) -> Attempt {
+  claim result.course == course and result.pilot == pilot and result.pulls == []
 
-  Attempt { course, flight: Flight(course.knots), lanterns: hang_lanterns(course) }
+  Attempt { pilot, course, flight: Flight(course.knots), lanterns: hang_lanterns(course) }
 }
 
 // The lanterns are evenly spaced along the weaver's route, so they show a way through.
@@ -117,4 +121,4 @@ pub fn Attempt.seal_count(self) -> Int {
 }
 
 // A claim about the page's attempt needs to be shown that there can be one.
-pub spec fn first_attempt() -> Attempt { Attempt(Frozen.of(weave(1))) }
+pub spec fn first_attempt() -> Attempt { Attempt(Frozen.of(weave(1)), :player) }

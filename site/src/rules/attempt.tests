@@ -2,7 +2,7 @@ import ./course { weave }
 import ./skies { SkyNumber }
 
 fn attempted(number: SkyNumber, pulls: [Bool]) -> Attempt {
-  var attempt = Attempt(Frozen.of(weave(number)))
+  var attempt = Attempt(Frozen.of(weave(number)), :player)
   while attempt.flight.ending is none { attempt.step(pulls.get(attempt.flight.ticks()) == true) }
   attempt
 }

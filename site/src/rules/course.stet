@@ -15,6 +15,7 @@ const most_rows = 64
 
 // Other files can't build or change one, so the page can only ever offer a verified course.
 pub type Course {
+  pub readonly sky: SkyNumber,
   pub readonly land: Landscape,
   pub readonly knots: List<Motif>,
   pub readonly pulls: List<Bool>,
@@ -27,13 +28,13 @@ pub type Course {
   claim @weavers_flight.is_over(@land) and @weavers_flight.glider.x >= @land.garden
 
 // Flies the draft by the same rules as a player's flight, and accepts it only if it lands.
-pub fn verified(land: Landscape, draft: Draft) -> Course? {
+pub fn verified(sky: SkyNumber, land: Landscape, draft: Draft) -> Course? {
   claim (result is not none) == (replay(land, draft.knots, draft.pulls).ending == Ending.landed)
   claim if result is some(course) { course.land == land and course.knots == draft.knots }
 
   weavers_flight = replay(land, draft.knots, draft.pulls)
   if weavers_flight.ending != Ending.landed { return none }
-  Course { land, knots: draft.knots, pulls: draft.pulls, weavers_flight }
+  Course { sky, land, knots: draft.knots, pulls: draft.pulls, weavers_flight }
 }
 
 // Whether it still lands if every pull comes a quarter of a second early, or as much late.
@@ -47,7 +48,7 @@ fn Course.is_forgiving(self) -> Bool {
 
 // Weaves the shortest carpet that the weaver can land. If there's none, she tries other ground.
 pub fn weave(number: SkyNumber) -> Course {
-  claim result.knots.size <= most_knots
+  claim result.sky == number and result.knots.size <= most_knots
 
   sky = sky_of(number)
   var rng = random.new(number)
@@ -55,7 +56,7 @@ pub fn weave(number: SkyNumber) -> Course {
     land = survey.lay_out(sky.features, edit rng)
     for rows in fewest_rows..=most_rows by 4 {
       draft = weaver.propose(land, rows, sky.decoys, edit rng) else continue
-      if verified(land, draft) is some(course) and course.is_forgiving() { return course }
+      if verified(number, land, draft) is some(course) and course.is_forgiving() { return course }
     }
   }
 

@@ -29,9 +29,9 @@ test "every sky forgives being a quarter of a second early or late throughout" {
 
 test "a draft that doesn't land is refused" {
   draft = Draft { knots: List.filled(250, Motif.plain), pulls: hands_off }
-  expect verified(flats(1200), draft) is not none
-  expect verified(flats(5000), draft) is none
-  expect verified(flats(1200), Draft { ..draft, pulls: [false] }) is none
+  expect verified(1, flats(1200), draft) is not none
+  expect verified(1, flats(5000), draft) is none
+  expect verified(1, flats(1200), Draft { ..draft, pulls: [false] }) is none
 }
 
 expect weave(77) == weave(77) and weave(77).land != weave(78).land
