@@ -87,9 +87,13 @@ pub fn Attempt.step(edit self, is_pulling: Bool) {
 
 pub fn Attempt.lanterns_lit(self) -> Int { @lanterns.count(lantern => lantern.lit_at is not none) }
 
-// How much of the way to the garden has been flown. It's rounded down, so 100 means that it's
-// there.
-pub fn Attempt.percent_flown(self) -> Int { min(100 * @flight.glider.x / @course.land.garden, 100) }
+// How much of the way to the garden has been flown.
+pub fn Attempt.percent_flown(self) -> Int {
+  // A flight that fell short is never told that it went all the way.
+  claim if @course.land.garden > 0 { (result == 100) == (@flight.glider.x >= @course.land.garden) }
+
+  min(100 * @flight.glider.x / @course.land.garden, 100)
+}
 
 pub fn Attempt.has_earned(self, seal: Seal) -> Bool {
   // Crashing early, with the carpet still whole, earns nothing.

@@ -43,3 +43,12 @@ test "the lesson about isles stops a carpet that spends its birds before the fir
   expect attempt.flight.ending == Ending.hit_isle and attempt.seal_count() == 0
   expect attempt.course.land.features[0].covers(attempt.flight.glider.x)
 }
+
+test "the lanterns divide the way to the garden into nine even stretches" (number: SkyNumber) {
+  attempt = Attempt(Frozen.of(weave(number)), :player)
+  garden = attempt.course.land.garden
+  stops = [0] + attempt.lanterns.map(lantern => lantern.x) + [garden]
+  for stop in 1..stops.size {
+    expect (stops[stop] - stops[stop - 1] - garden / 9).abs() <= 8 * span
+  }
+}
