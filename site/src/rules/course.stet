@@ -24,7 +24,7 @@ pub type Course {
   claim @weavers_flight == flown(@land, @knots, @pulls)
   claim @weavers_flight.carpet.knots == @knots
   claim @weavers_flight.ending == Ending.landed
-  // She touched nothing on the way, and came down on the garden.
+  // Each of her ticks ended in open air, until the one that set her down on the garden.
   claim @weavers_flight.is_over(@land) and @weavers_flight.glider.x >= @land.garden
 
 // Flies the draft by the same rules as a player's flight, and accepts it only if it lands.
