@@ -1,6 +1,6 @@
 // How the page puts a flight into words.
 import ./rules/attempt { Attempt, Seal, lantern_count }
-import ./rules/carpet { Carpet, knots_per_row }
+import ./rules/carpet { Carpet, Motif, knots_per_row }
 import ./rules/glider { cruising_speed, sink_rate, thin_air, ticks_per_second }
 import ./rules/landscape { Ending }
 
@@ -51,12 +51,21 @@ fn remark(attempt: Attempt) -> Text {
   if attempt.seal_count() == Seal.all.size { return "Not a thread out of place." }
   if flight.ending == Ending.landed { return "The carpet passes its test." }
   if flight.ending == Ending.hit_isle { return "Keep your birds until you're past its tip." }
-  if flight.carpet.area() == 0 { return "With no carpet left, there's nothing to glide on." }
-  match attempt.course.land.feature_at(flight.glider.x)?.kind {
-    some(:headwind) => "Have arrows on the thread when you reach a lake."
-    some(:squall) => "Shelter doesn't last, so pull knots just before the rain."
-    else => "Birds take a moment to lift, so pull them in good time."
-  }
+  next = flight.carpet.next_knot() else return "With no carpet left, there's nothing to glide on."
+  needed = attempt.course.land.feature_at(flight.glider.x)?.kind.answer
+    else return "Birds take a moment to lift, so pull them in good time."
+  advice(needed, next)
+}
+
+// `needed` would have got the carpet past what stopped it, and `next` was on the thread.
+table advice(needed: Motif, next: Motif) -> Text {
+  :bird  | :bird  => "Pull the birds in good time. They were on the thread."
+  :arrow | :arrow => "Pull the arrows as you reach the lake. They were on the thread."
+  :ward  | :ward  => "Pull the knots just before the rain. They were on the thread."
+  _      | :bird  => "Birds were on the thread, where {needed.plural} were needed."
+  _      | :arrow => "Arrows were on the thread, where {needed.plural} were needed."
+  _      | :ward  => "Knots were on the thread, where {needed.plural} were needed."
+  _      | :plain => "Plain wool was on the thread, where {needed.plural} were needed."
 }
 
 pub fn seal_detail(attempt: Attempt, seal: Seal) -> Text {

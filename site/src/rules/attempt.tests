@@ -1,11 +1,6 @@
 import ./course { weave }
+import ./samples { attempted }
 import ./skies { SkyNumber }
-
-fn attempted(number: SkyNumber, pulls: [Bool]) -> Attempt {
-  var attempt = Attempt(Frozen.of(weave(number)), :player)
-  while attempt.flight.ending is none { attempt.step(pulls.get(attempt.flight.ticks()) == true) }
-  attempt
-}
 
 test "flying as the weaver did earns all three seals" (number: SkyNumber) {
   attempt = attempted(number, weave(number).pulls)
