@@ -33,6 +33,7 @@ var grips = Set<Grip>()
 pub live is_pulling = match @pilot {
   :player => @grips.size > 0
   :weaver => @attempt.course.pulls.get(@attempt.flight.ticks()) == true
+  :recording => false
 }
 
 // A tap can be over before the next tick, and should still pull.

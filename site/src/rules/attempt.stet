@@ -30,7 +30,8 @@ pub table Seal | title: Str {
   thrift       | "Keep as much as the weaver"
 }
 
-pub type Pilot = player | weaver
+// A `recording` is a flight that was kept or sent, being flown again.
+pub type Pilot = player | weaver | recording
 
 pub type Attempt {
   pub readonly pilot: Pilot,

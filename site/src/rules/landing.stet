@@ -1,0 +1,48 @@
+// A flight that reached the garden. One that comes from a link or from storage is flown again here,
+// so nothing that it says about itself has to be believed.
+import ./attempt { Attempt }
+import ./course { Course }
+import ./landscape { Ending }
+import ./recording
+import ./score { Score }
+
+pub type Landing { pub readonly attempt: Frozen<Attempt> }
+  claim @attempt.flight.ending == Ending.landed
+
+pub fn landing_of(attempt: Attempt) -> Landing? {
+  claim (result is not none) == (attempt.flight.ending == Ending.landed)
+  claim if result is some(landing) { landing.attempt == attempt }
+
+  if attempt.flight.ending != Ending.landed { return none }
+  Landing { attempt: Frozen.of(attempt) }
+}
+
+pub fn Landing.score(self) -> Score {
+  flight = @attempt.flight
+  Score { seals: @attempt.seal_count(), area: flight.carpet.area(), ticks: flight.ticks() }
+}
+
+pub fn Landing.code(self) -> Text {
+  var knot_ticks = List<u16>()
+  for tick, point in @attempt.flight.route {
+    // A u16 holds 18 minutes of ticks, and no carpet stays up for nearly so long.
+    if point.knot is not none { knot_ticks.push(u16(tick)) }
+  }
+
+  recording.encode(knot_ticks)
+}
+
+// It's none if the code can't be read, or if its pulls don't land on this course.
+pub fn landing_from(code: Str, course: Frozen<Course>) -> Landing? {
+  claim if result is some(landing) {
+    landing.attempt.course == course and landing.attempt.pilot == :recording
+  }
+
+  knot_ticks = try recording.decode(code)
+  var attempt = Attempt(course, :recording)
+  while attempt.flight.ending is none {
+    attempt.step(knot_ticks.any(tick => tick == attempt.flight.ticks()))
+  }
+
+  landing_of(attempt)
+}
