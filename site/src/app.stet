@@ -2,6 +2,7 @@ import browser
 import icons { Icon }
 import widgets/tooltips
 import ./atlas { Atlas }
+import ./bests
 import ./controls { Action }
 import ./game
 import ./help { Help }
@@ -17,6 +18,9 @@ claim before logbook.record(sky, seals) {
     and sky == game.attempt.course.sky
     and seals == game.attempt.seal_count()
 }
+
+// Nor is any flight offered as a best but the one that the player has just flown.
+claim before bests.offer(landing) { game.attempt.pilot == :player and landing.attempt == game.attempt }
 
 view Page() {
   <main class="dark" on.keydown={press_key(event)} on.keyup={release_key(event)}>

@@ -1,10 +1,12 @@
 // The state of the game that's being played, and the clock that drives it.
 import browser
 import router
+import ./bests { Standing }
 import ./logbook
 import ./rules/attempt { Attempt }
 import ./rules/course { weave }
 import ./rules/glider { ticks_per_second }
+import ./rules/landing { landing_of }
 import ./rules/skies { SkyNumber, sky_of }
 import ./sound
 
@@ -20,10 +22,16 @@ pub type Phase = ready | flying | paused | down | reported
 pub type Grip = key(Text) | pointer(Int)
 
 pub var attempt = Attempt(Frozen.of(weave(sky_in_address() else logbook.next_to_fly())), :player)
+live course = @attempt.course
 pub live number = @attempt.course.sky
 pub live sky = sky_of(@number)
 pub live pilot = @attempt.pilot
 pub var phase = Phase.ready
+
+pub live best = bests.best_on(@course)
+
+// It's none until the player has landed this attempt.
+pub var standing: Standing? = none
 
 // Frames fall between ticks. To move smoothly, the rider is drawn this fraction of a tick ago.
 pub var lag = 0.0
@@ -49,6 +57,7 @@ pub fn choose(chosen: SkyNumber) {
 
 pub fn start_over() {
   @attempt = Attempt(@attempt.course, :player)
+  @standing = none
   let_go_of_all()
   @lag = 0.0
   @phase = :ready
@@ -151,7 +160,12 @@ task fly {
 
   let_go_of_all()
   @phase = :down
-  if @pilot == :player { logbook.record(@number, @attempt.seal_count()) }
+  if @pilot == :player { record_flight() }
+}
+
+fn record_flight() {
+  logbook.record(@number, @attempt.seal_count())
+  if landing_of(@attempt) is some(landing) { @standing = bests.offer(landing) }
 }
 
 fn tick() {

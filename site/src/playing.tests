@@ -1,9 +1,10 @@
 // Steps that the page's tests share.
 import test_tabs { BrowserTab, TestColor, css, open_tab, wait }
+import ./rules/samples { by_turns, landed }
 
 // At five frames a second, each frame is twelve ticks, in which a pull undoes three knots.
-pub fn open_game(address: Str = "/") -> BrowserTab {
-  tab = open_tab(address)
+pub fn open_game(address: Str = "/", browser: Str = "tab") -> BrowserTab {
+  tab = open_tab(address, browser: browser)
   tab.set_frame_rate(5)
   wait(400ms)
   tab
@@ -40,6 +41,40 @@ pub fn land_the_first_sky(tab: BrowserTab) {
   wait(8800ms)
   pull_for(tab, 1200ms)
   wait_for_report(tab)
+}
+
+// Takes off, and then glides and pulls by turns for these numbers of ticks, which are whole frames.
+pub fn take_off_and_pull(tab: BrowserTab, turns: [Int]) {
+  tab.click("Take off")
+  for turn, ticks in turns {
+    time = 200ms * (ticks / 12)
+    if turn % 2 == 1 { pull_for(tab, time) } else { wait(time) }
+  }
+}
+
+pub fn fly(tab: BrowserTab, turns: [Int]) {
+  take_off_and_pull(tab, turns)
+  wait_for_report(tab)
+}
+
+pub fn fly_again(tab: BrowserTab, turns: [Int]) {
+  tab.click("Fly again")
+  fly(tab, turns)
+}
+
+pub const result_a = "3 seals, 16.2 rows left, 22.15 seconds"
+pub const result_b = "2 seals, 18.6 rows left, 20.88 seconds"
+pub const result_c = "3 seals, 16.2 rows left, 22.05 seconds"
+pub const result_d = "2 seals, 14.4 rows left, 22.47 seconds"
+pub const result_e = "2 seals, 13.8 rows left, 22.15 seconds"
+
+pub fn code_of(turns: [Int]) -> Text { landed(by_turns(turns)).code() }
+
+// Opens the first sky in a browser that has kept this flight as its best there.
+pub fn open_with_best(turns: [Int]) -> BrowserTab {
+  tab = open_game(address: "/?sky=1")
+  tab.store(:local, "bests", "1 {code_of(turns)}")
+  tab
 }
 
 // The rider is 22% of the way across a sky that's 680 spans high, and x counts from there.

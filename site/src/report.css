@@ -1,6 +1,7 @@
 .report { width: min(54rem, 100vw - 1.5rem); padding-bottom: 0 }
 hgroup { text-align: center }
 .summary { color: var(--faded) }
+.standing { color: var(--gold) }
 
 .seals { display: flex; flex-wrap: wrap; justify-content: center; gap: 0.5rem 2rem; padding: 0; list-style: none }
 .seals li { display: flex; align-items: center; gap: 0.6rem; margin: 0; color: var(--faded) }

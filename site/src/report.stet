@@ -27,6 +27,7 @@ pub view Report(ending: Ending) {
       <p class="eyebrow">"Landing report · {game.sky.name}"</p>
       <h2>{words.headline(ending)}</h2>
       <p class="summary">{words.summary(game.attempt)}</p>
+      if game.standing is some(standing) { <p class="standing">{words.standing(standing)}</p> }
     </hgroup>
     <Seals attempt={game.attempt}/>
     <div class="figures"><Scrap/><Route/></div>

@@ -33,6 +33,7 @@
 .banner h2 { font-size: 1.3rem }
 .banner button { margin: 0 }
 
+.best { color: var(--gold) }
 small { color: var(--faded) }
 
 @media (max-width: 940px) {

@@ -6,6 +6,7 @@ import ./paint/map
 import ./paint/pen { fresh_sheet }
 import ./paint/scene
 import ./paint/shot { hour_of }
+import ./words
 
 pub view Stage() {
   <section class="stage">
@@ -56,6 +57,7 @@ view Briefing() {
     <p class="eyebrow">"Test flight {game.number}"</p>
     <h2>{game.sky.name}</h2>
     <p>{game.sky.advice}</p>
+    if game.best is some(best) { <p class="best">{words.your_best(best.score())}</p> }
     <p>
       <small>
         "Hold " <kbd>"Space"</kbd> " or the gold button to unravel the carpet. Reach the garden."

@@ -1,8 +1,11 @@
 // How the page puts a flight into words.
+import ./bests { Standing }
 import ./rules/attempt { Attempt, Seal, lantern_count }
 import ./rules/carpet { Carpet, Motif, knots_per_row }
 import ./rules/glider { cruising_speed, sink_rate, thin_air, ticks_per_second }
+import ./rules/landing { landing_of }
 import ./rules/landscape { Ending }
+import ./rules/score { Score }
 
 // The page counts in rows, since to a player "knots" are the motif that gives shelter.
 fn in_rows(knots: Int) -> Text {
@@ -40,9 +43,26 @@ pub table headline(ending: Ending) -> Str {
   :hit_isle   => "Snagged on a floating isle"
 }
 
+fn seconds(ticks: Int, decimals: Int) -> Text {
+  "{(F64(ticks) / F64(ticks_per_second)).to_fixed(decimals)} seconds"
+}
+
+pub fn result_of(score: Score) -> Text {
+  "{score.seals.with_noun("seal", "seals")}, {rows(score.area)} left, {seconds(score.ticks, 2)}"
+}
+
+pub fn your_best(score: Score) -> Text { "Your best: {result_of(score)}" }
+
+pub table standing(place: Standing) -> Text {
+  :new_best     => "New best"
+  :behind(best) => your_best(best)
+}
+
 pub fn summary(attempt: Attempt) -> Text {
-  seconds = F64(attempt.flight.ticks()) / F64(ticks_per_second)
-  "{seconds.to_fixed(1)} seconds in the air. {remark(attempt)}"
+  match landing_of(attempt) {
+    some(landing) => "{result_of(landing.score())}. {remark(attempt)}"
+    none => "{seconds(attempt.flight.ticks(), 1)} in the air. {remark(attempt)}"
+  }
 }
 
 // What to try next time.

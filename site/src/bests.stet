@@ -1,0 +1,62 @@
+// The player's best landing in each sky, which the browser remembers. The seals are saved apart
+// from these, in logbook.stet, so that nothing which happens to a flight can cost any.
+import json { Json }
+import storage
+import ./rules/course { Course }
+import ./rules/landing { Landing, landing_from }
+import ./rules/score { Score }
+
+// What became of a landing: it's the new best, or else the best with this score stands.
+pub type Standing = new_best | behind(Score)
+
+data Bests { codes: Map<Int, Text> = Map() }
+Bests is Json
+
+fn Bests.on(self, course: Frozen<Course>) -> Landing? {
+  landing_from(try @codes.get(course.sky), course)
+}
+
+fn Bests.offer(edit self, landing: Landing) -> Standing {
+  spec sky = landing.attempt.course.sky
+  spec best = (old self).on(landing.attempt.course)
+  claim result == match best {
+    some(kept) if not landing.score().beats(kept.score()) => Standing.behind(kept.score())
+    else => Standing.new_best
+  }
+
+  claim if result == :new_best {
+    @codes.get(sky) == landing.code()
+  } else {
+    identical(self, old self)
+  }
+
+  claim every other: Int { other == sky or @codes.get(other) == (old @codes).get(other) }
+
+  course = landing.attempt.course
+  if @on(course) is some(kept) and not landing.score().beats(kept.score()) {
+    return :behind(kept.score())
+  }
+
+  @codes[course.sky] = landing.code()
+  :new_best
+}
+
+// Each sky has a line. As JSON, damage to one flight could make them all unreadable.
+fn to_lines(bests: Bests) -> Text { bests.codes.map((sky, code) => "{sky} {code}").join("\n") }
+
+fn from_lines(text: Str) -> Bests? {
+  var bests = Bests {}
+  for line in text.lines() {
+    (number, some(code)) = line.cut(' ') else continue
+    if number.to_int() is some(sky) { bests.codes[sky] = code }
+  }
+
+  bests
+}
+
+live saved = storage.slot("bests", Bests {}, from_text: from_lines, to_text: to_lines)
+
+// This flies the kept flight again, so it's none if that's damaged or no longer lands.
+pub fn best_on(course: Frozen<Course>) -> Landing? { @saved.value.on(course) }
+
+pub fn offer(landing: Landing) -> Standing { @saved.change(it => it.offer(landing)) }
