@@ -50,6 +50,14 @@ button:not(.primary, .plain):hover { background: #55437f }
   h1 { font-size: 1rem; line-height: 1.05; white-space: normal }
 }
 
+/* The icons give up some of their width, to keep the title on two lines. */
+@media (max-width: 420px) {
+  h1 { flex: 0 0 5.9rem }
+  main > header button.icon { flex: 0 1 auto; min-width: 0; padding-inline: 0 }
+  main > header button:not(.icon) { padding-inline: 0.4rem }
+  main > header button:not(.icon) svg { display: none }
+}
+
 @media (max-height: 480px) {
   main > header { padding-block: 0 }
 }

@@ -20,7 +20,9 @@ claim before logbook.record(sky, seals) {
 }
 
 // Nor is any flight offered as a best but the one that the player has just flown.
-claim before bests.offer(landing) { game.attempt.pilot == :player and landing.attempt == game.attempt }
+claim before bests.offer(landing) {
+  game.attempt.pilot == :player and landing.attempt == game.attempt
+}
 
 view Page() {
   <main class="dark" on.keydown={press_key(event)} on.keyup={release_key(event)}>
@@ -44,6 +46,11 @@ view Toolbar() {
     <button class="ghost" on.click={controls.run(:skies)}><Icon name={icons.map}/>"Skies"</button>
     <Tool does={:pause} label="Pause" icon={icons.pause} disabled={game.phase != :flying}/>
     <Tool does={:start_over} label="Start over" icon={icons.rotate_ccw}/>
+    <Tool
+      does={:ghost}
+      label={if game.is_ghost_hidden { "Show the ghost" } else { "Hide the ghost" }}
+      icon={if game.is_ghost_hidden { icons.eye_off } else { icons.ghost }}
+    />
     <Tool
       does={:mute}
       label={if sound.is_muted { "Unmute" } else { "Mute" }}

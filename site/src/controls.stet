@@ -4,13 +4,14 @@ import widgets/shortcuts
 import ./game
 import ./sound
 
-pub type Action = pause | start_over | skies | mute | help
+pub type Action = pause | start_over | skies | ghost | mute | help
 pub type Dialog = atlas | help
 
 pub const commands: List<shortcuts.Command<Action>> = [
   shortcuts.Command { id: Action.pause, label: "Pause, or fly on", keys: "p" },
   shortcuts.Command { id: Action.start_over, label: "Start over", keys: "r" },
   shortcuts.Command { id: Action.skies, label: "Choose a sky", keys: "s" },
+  shortcuts.Command { id: Action.ghost, label: "Hide or show the ghost", keys: "g" },
   shortcuts.Command { id: Action.mute, label: "Mute or unmute", keys: "m" },
   shortcuts.Command { id: Action.help, label: "How to fly", keys: "h" },
 ]
@@ -30,6 +31,7 @@ pub fn run(chosen: Action) {
       Window.focus("fly")
     }
     :skies => open(:atlas)
+    :ghost => game.toggle_ghost()
     :mute => sound.toggle()
     :help => open(:help)
   }

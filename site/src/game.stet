@@ -1,10 +1,12 @@
 // The state of the game that's being played, and the clock that drives it.
 import browser
 import router
+import storage
 import ./bests { Standing }
 import ./logbook
 import ./rules/attempt { Attempt }
 import ./rules/course { weave }
+import ./rules/ghost { Ghost }
 import ./rules/glider { ticks_per_second }
 import ./rules/landing { landing_of }
 import ./rules/skies { SkyNumber, sky_of }
@@ -33,6 +35,13 @@ pub live best = bests.best_on(@course)
 // It's none until the player has landed this attempt.
 pub var standing: Standing? = none
 
+// It's chosen as the player takes off, so the report still has it after a new best.
+var ghost: Ghost? = none
+
+live ghost_hidden = storage.slot("ghost_hidden", false)
+pub live is_ghost_hidden = @ghost_hidden.value
+pub live shown_ghost = if @is_ghost_hidden { none } else { @ghost }
+
 // Frames fall between ticks. To move smoothly, the rider is drawn this fraction of a tick ago.
 pub var lag = 0.0
 
@@ -58,6 +67,7 @@ pub fn choose(chosen: SkyNumber) {
 pub fn start_over() {
   @attempt = Attempt(@attempt.course, :player)
   @standing = none
+  @ghost = none
   let_go_of_all()
   @lag = 0.0
   @phase = :ready
@@ -72,8 +82,11 @@ pub fn watch_the_weaver() {
 
 pub fn fly_on() {
   sound.wake()
+  if @phase == :ready and @pilot == :player { @ghost = @best.map(landing => Ghost(landing)) }
   if @phase is :ready | :paused { @phase = :flying }
 }
+
+pub fn toggle_ghost() { @ghost_hidden.set(not @is_ghost_hidden) }
 
 pub fn press_pointer(event: PointerEvent) {
   // A right or middle click neither pulls the thread nor takes off.
@@ -172,6 +185,7 @@ fn tick() {
   (knot, lanterns_lit) = (@attempt.flight.spent.size, @attempt.lanterns_lit())
   @attempt.step(@is_pulling or @was_tapped)
   @was_tapped = false
+  if edit @ghost is some(racing) { racing.step() }
   if @attempt.flight.spent.get(knot) is some(motif) { sound.play_knot(motif, knot) }
   if @attempt.lanterns_lit() > lanterns_lit { sound.play_lantern() }
   if @attempt.flight.ending is some(ending) { sound.play_ending(ending) }

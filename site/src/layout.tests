@@ -1,4 +1,4 @@
-import test_tabs { BrowserTab, css }
+import test_tabs { BrowserTab, css, open_blank_tab }
 import ./playing { open_game, wait_for_report }
 
 with test_tabs
@@ -30,4 +30,14 @@ test "each notice and dialog opens with its heading and its focused button in si
   wait_for_report(tab)
   expect is_in_sight(tab, "dialog, dialog h2, dialog :focus", width, height)
   expect not tab.overflows_horizontally(css("dialog"))
+}
+
+test "the toolbar fits a narrow touch screen, with the title on two lines" {
+  width = each(320, 360, 421)
+  tab = open_blank_tab()
+  tab.add_touch_screen()
+  tab.resize(width, 568)
+  tab.visit("/")
+  expect is_in_sight(tab, "header button", width, 568) and tab.bounding_box(css("h1")).height < 40.0
+  expect tab.bounding_boxes(css("header button")).all(box => box.width >= 30.0)
 }

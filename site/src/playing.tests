@@ -83,3 +83,23 @@ pub fn sky_color(tab: BrowserTab, x: Int, y: Int) -> TestColor {
   scale = box.height / 680.0
   tab.color_at(css(".sky"), 0.22 * box.width + F64(x) * scale, box.height - F64(y) * scale)
 }
+
+// A map is 640 spans high, and runs from -100 spans across to `end`, which suits the first sky.
+pub fn map_color(tab: BrowserTab, x: F64, y: F64, map: Str = ".route", end: F64 = 3520.0) -> Text {
+  box = tab.bounding_box(css(map))
+  across = (x + 100.0) / (end + 100.0)
+  color = tab.color_at(css(map), box.width * across, box.height * (1.0 - y / 640.0))
+  "#{color.r.hex(2)}{color.g.hex(2)}{color.b.hex(2)}"
+}
+
+pub fn has_ghost(tab: BrowserTab) -> Bool { tab.name_of(css(".sky")).contains("ghost") }
+
+// Whether the report draws this flight in the first sky as the ghost's. The line is about two pixels
+// wide, so this looks a little above and below too.
+pub fn shows_ghost_route(tab: BrowserTab, turns: [Int]) -> Bool {
+  route = landed(by_turns(turns)).attempt.flight.route
+  [210, 500, 1000].all(tick => {
+    (x, y) = (F64(route[tick].x) / 1000.0, F64(route[tick].y) / 1000.0)
+    [y - 2.0, y, y + 2.0].any(height => map_color(tab, x, height) == "#8fbcff")
+  })
+}

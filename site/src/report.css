@@ -14,6 +14,7 @@ figure { margin-inline: 0 }
 figcaption { display: flex; flex-wrap: wrap; gap: 0.2rem 1rem; margin: 0 0 0.5rem; color: var(--faded); font-size: 0.85rem }
 figcaption b { margin-right: auto; color: var(--ivory) }
 .spent { border-bottom: 3px solid }
+.ghosts { border-bottom: 2px solid }
 .weavers { border-bottom: 2px dotted var(--gold) }
 
 canvas { display: block; width: 100%; contain: size }

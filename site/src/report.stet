@@ -4,7 +4,7 @@ import icons { Icon }
 import widgets/dialog
 import ./controls
 import ./game
-import ./paint/dyes { dye_of }
+import ./paint/dyes { dye_of, ghost_blue }
 import ./paint/map
 import ./paint/pen { fresh_sheet }
 import ./paint/rug
@@ -87,8 +87,13 @@ view Route() {
         }
       }
       <span class="weavers">"the weaver's route"</span>
+      if game.shown_ghost is not none {
+        <span class="ghosts" style.border-color={ghost_blue}>"the ghost's route"</span>
+      }
     </figcaption>
+    // The map is painted once, so it needs a new canvas when the ghost is hidden or shown.
     <canvas
+      key={game.is_ghost_hidden}
       class="route"
       role="img"
       aria-label="A map of the route flown"
@@ -103,7 +108,7 @@ fn paint(canvas: HTMLCanvasElement, figure: Figure) {
     sheet = fresh_sheet(canvas) else continue
     match figure {
       :scrap => rug.draw_scrap(sheet, game.attempt.flight.carpet)
-      :route => map.draw_report(sheet, game.attempt)
+      :route => map.draw_report(sheet, game.attempt, game.shown_ghost)
     }
 
     await Window.wait_for(["resize"])

@@ -1,15 +1,9 @@
 import test_tabs { BrowserTab, TestColor, css, wait }
-import ./playing { in_the_air, land_the_first_sky, pull_for, reading, sky_color, wait_for_report }
+import ./playing {
+  in_the_air, land_the_first_sky, map_color, pull_for, reading, sky_color, wait_for_report,
+}
 
 with test_tabs
-
-// A map is 640 spans high, and runs from -100 spans across to `end`, which suits the first sky.
-fn map_color(tab: BrowserTab, x: F64, y: F64, map: Str = ".route", end: F64 = 3520.0) -> Text {
-  box = tab.bounding_box(css(map))
-  across = (x + 100.0) / (end + 100.0)
-  color = tab.color_at(css(map), box.width * across, box.height * (1.0 - y / 640.0))
-  "#{color.r.hex(2)}{color.g.hex(2)}{color.b.hex(2)}"
-}
 
 // The scrap's 24 rows are centered, and each knot is 22 pixels wide.
 fn knots_in_scrap(tab: BrowserTab, row: Int) -> Int {

@@ -13,7 +13,13 @@ pub view Stage() {
     <canvas
       class="sky"
       role="img"
-      aria-label="The carpet and the sky ahead"
+      aria-label={
+        if game.shown_ghost is none {
+          "The carpet and the sky ahead"
+        } else {
+          "The carpet, the ghost and the sky ahead"
+        }
+      }
       on.mount={await paint_sky(element)}
       on.pointerdown={game.press_pointer(event)}
       on.pointermove={game.move_pointer(event)}
@@ -40,7 +46,15 @@ fn paint_sky(canvas: HTMLCanvasElement) {
   loop {
     seconds = await motion.next_frame()
     sheet = fresh_sheet(canvas) else continue
-    scene.draw(sheet, game.attempt, hour_of(game.number), game.is_pulling, seconds, game.lag)
+    scene.draw(
+      sheet,
+      game.attempt,
+      game.shown_ghost,
+      hour_of(game.number),
+      game.is_pulling,
+      seconds,
+      game.lag,
+    )
   }
 }
 
@@ -48,7 +62,7 @@ fn paint_progress(canvas: HTMLCanvasElement) {
   loop {
     _ = await Window.next_frame()
     sheet = fresh_sheet(canvas) else continue
-    map.draw_progress(sheet, game.attempt)
+    map.draw_progress(sheet, game.attempt, game.shown_ghost)
   }
 }
 

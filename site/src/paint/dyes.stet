@@ -11,5 +11,6 @@ pub table dye_of(motif: Motif) -> Dye {
 }
 
 pub const border_red = "#5e1424"
+pub const ghost_blue = "#8fbcff"
 pub const gold = "#f0b94d"
 pub const ivory = "#fbf0d8"

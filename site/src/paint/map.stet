@@ -2,9 +2,10 @@
 import browser
 import ../rules/attempt { Attempt }
 import ../rules/flight { Waypoint, ticks_per_knot }
-import ../rules/glider { span }
+import ../rules/ghost { Ghost }
+import ../rules/glider { Glider, span }
 import ../rules/landscape { Feature, Landscape, isle_tip, isle_top, post_gap }
-import ./dyes { dye_of, gold, ivory }
+import ./dyes { dye_of, ghost_blue, gold, ivory }
 import ./pen { Sheet, fill_circle, fill_shape, stroke_line }
 
 const sky = "#1c1436"
@@ -34,16 +35,23 @@ fn Chart.stroke(self, color: Str, width: F64, route: [Waypoint]) {
   stroke_line(@sheet.pen, color, width, route.map(point => @point(point.x, point.y)))
 }
 
-pub fn draw_progress(sheet: Sheet, attempt: Attempt) {
-  chart = draw_course(sheet, attempt)
+pub fn draw_progress(sheet: Sheet, attempt: Attempt, ghost: Ghost?) {
+  chart = draw_course(sheet, attempt, ghost)
+  if ghost is some(racing) { draw_ghost(chart, racing.flight.glider) }
   draw_rider(chart, attempt)
 }
 
-pub fn draw_report(sheet: Sheet, attempt: Attempt) {
-  chart = draw_course(sheet, attempt)
+pub fn draw_report(sheet: Sheet, attempt: Attempt, ghost: Ghost?) {
+  chart = draw_course(sheet, attempt, ghost)
   sheet.pen.set_line_dash([1, 5])
   chart.stroke(gold, 1.6, attempt.course.weavers_flight.route)
   sheet.pen.set_line_dash(List<F64>())
+  if ghost is some(raced) {
+    // This is its whole route, even if the player's flight ended first.
+    chart.stroke(ghost_blue, 2.4, raced.landing.attempt.flight.route)
+    draw_ghost(chart, raced.landing.attempt.flight.glider)
+  }
+
   draw_route(chart, attempt.flight.route)
   for lantern in attempt.lanterns {
     (x, y) = chart.point(lantern.x, lantern.y)
@@ -54,9 +62,10 @@ pub fn draw_report(sheet: Sheet, attempt: Attempt) {
   draw_rider(chart, attempt)
 }
 
-fn draw_course(sheet: Sheet, attempt: Attempt) -> Chart {
+fn draw_course(sheet: Sheet, attempt: Attempt, ghost: Ghost?) -> Chart {
   land = attempt.course.land
-  chart = Chart { sheet, end: max(land.garden + garden_shown, attempt.flight.glider.x + margin) }
+  furthest = max(attempt.flight.glider.x, ghost?.landing.attempt.flight.glider.x else 0)
+  chart = Chart { sheet, end: max(land.garden + garden_shown, furthest + margin) }
   chart.fill_band(sky, -margin, chart.end, ceiling)
   for feature in land.features { draw_feature(chart, feature) }
   draw_ground(chart, land)
@@ -91,6 +100,11 @@ fn draw_route(chart: Chart, route: [Waypoint]) {
     motif = point.knot else continue
     chart.stroke(dye_of(motif).thread, 4.5, route[tick..min(tick + ticks_per_knot + 1, route.size)])
   }
+}
+
+fn draw_ghost(chart: Chart, glider: Glider) {
+  (x, y) = chart.point(glider.x, glider.y)
+  fill_circle(chart.sheet.pen, ghost_blue, x, y, 3.5)
 }
 
 fn draw_rider(chart: Chart, attempt: Attempt) {

@@ -2,6 +2,7 @@
 import browser
 import ../rules/carpet { Carpet, knots_per_row, place_of }
 import ../rules/flight { Flight }
+import ../rules/ghost { Ghost }
 import ./dyes { border_red, dye_of, gold, ivory }
 import ./pen { Pen, fill_circle, fill_oval, fill_shape, glow, spans, stroke_line }
 import ./shot { Shot }
@@ -22,18 +23,26 @@ pub fn draw(shot: Shot, flight: Flight, x: F64, y: F64, is_pulling: Bool) {
   pen.restore()
 }
 
+pub fn draw_ghost(shot: Shot, ghost: Ghost, x: F64, y: F64) {
+  shot.pen.save()
+  shot.pen.global_alpha = 0.4
+  draw(shot, ghost.flight, x, y, ghost.flight.ending is none and ghost.is_pulling())
+  shot.pen.restore()
+}
+
 fn tilt(flight: Flight) -> F64 { (spans(flight.glider.climb) * 0.09).clamp(-0.3, 0.3) }
 
 // The bubble fades as its last second runs out.
 fn draw_shelter(pen: Pen, ticks_left: Int) {
   color = dye_of(:ward).thread
-  pen.global_alpha = min(0.2 + F64(ticks_left) / 60.0, 1.0)
+  opacity = pen.global_alpha
+  pen.global_alpha = opacity * min(0.2 + F64(ticks_left) / 60.0, 1.0)
   glow(pen, color, -18.0, 24.0, 120.0)
   fill_oval(pen, "{color}38", -18.0, 24.0, 82.0, 62.0)
   pen.stroke_style = dye_of(:ward).figure
   pen.line_width = 2.5
   pen.stroke()
-  pen.global_alpha = 1
+  pen.global_alpha = opacity
 }
 
 // Where a corner of a knot is, relative to the rider. The carpet is seen from a little above, and

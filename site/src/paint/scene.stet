@@ -1,6 +1,8 @@
 // One frame of the flight, from back to front.
 import browser
 import ../rules/attempt { Attempt }
+import ../rules/flight { Flight }
+import ../rules/ghost { Ghost }
 import ../rules/landscape { Feature, Landscape }
 import ./backdrop
 import ./ground
@@ -20,19 +22,37 @@ const least_width = 760.0
 // How far across the picture the rider sits.
 const rider_place = 0.22
 
-pub fn draw(sheet: Sheet, attempt: Attempt, hour: Hour, is_pulling: Bool, seconds: F64, lag: F64) {
-  glider = attempt.flight.glider
-  (x, y) =
-    (spans(glider.x) - lag * spans(glider.speed), spans(glider.y) - lag * spans(glider.climb))
+pub fn draw(
+  sheet: Sheet,
+  attempt: Attempt,
+  ghost: Ghost?,
+  hour: Hour,
+  is_pulling: Bool,
+  seconds: F64,
+  lag: F64,
+) {
+  (x, y) = position(attempt.flight, lag)
   shot = aim(sheet, x, hour, seconds)
   backdrop.draw(shot)
   draw_landscape(shot, attempt.course.land)
   for lantern in attempt.lanterns { trail.draw_lantern(shot, lantern, attempt.flight.ticks()) }
   guides.draw_thin_air(shot, attempt.flight)
   guides.draw_forecast(shot, attempt.flight, attempt.course.land)
+  if ghost is some(racing) {
+    (ghost_x, ghost_y) = position(racing.flight, lag)
+    rider.draw_ghost(shot, racing, ghost_x, ghost_y)
+  }
+
   trail.draw_thread(shot.pen, attempt.flight.route)
   magic.draw(shot.pen, attempt.flight)
   rider.draw(shot, attempt.flight, x, y, is_pulling)
+}
+
+// Where a carpet was `lag` ticks ago. One that's down lies still, though the other may fly on.
+fn position(flight: Flight, lag: F64) -> (F64, F64) {
+  glider = flight.glider
+  ago = if flight.ending is none { lag } else { 0.0 }
+  (spans(glider.x) - ago * spans(glider.speed), spans(glider.y) - ago * spans(glider.climb))
 }
 
 fn draw_landscape(shot: Shot, land: Landscape) {

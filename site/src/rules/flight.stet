@@ -58,6 +58,9 @@ pub fn Flight.new(knots: [Motif]) -> Flight {
 
 pub fn Flight.ticks(self) -> Int { @route.size }
 
+// Pulling makes no difference while a knot is still coming undone.
+pub fn Flight.is_undoing_a_knot(self) -> Bool { @ticks_until_knot > 0 }
+
 // Whether the route fits this landscape. It's all in open air until the flight ends, which is as
 // soon as it touches anything, and it's a landing just if what it touched is the garden.
 pub spec fn Flight.is_over(self, land: Landscape) -> Bool {

@@ -2,6 +2,7 @@
 // so nothing that it says about itself has to be believed.
 import ./attempt { Attempt }
 import ./course { Course }
+import ./flight { Flight }
 import ./landscape { Ending }
 import ./recording
 import ./score { Score }
@@ -20,6 +21,12 @@ pub fn landing_of(attempt: Attempt) -> Landing? {
 pub fn Landing.score(self) -> Score {
   flight = @attempt.flight
   Score { seals: @attempt.seal_count(), area: flight.carpet.area(), ticks: flight.ticks() }
+}
+
+// Whether to pull in the next tick, for a flight that's following this one. It holds on between two
+// knots, so that a long pull is shown as one.
+pub fn Landing.is_pulled_after(self, follower: Flight) -> Bool {
+  follower.is_undoing_a_knot() or @attempt.flight.route.get(follower.ticks())?.knot is not none
 }
 
 pub fn Landing.code(self) -> Text {

@@ -28,7 +28,8 @@ pub fn by_turns(ticks: [Int]) -> List<Bool> {
   pulls
 }
 
-// Five landings in the first sky, as ticks for `by_turns`. From best to worst they're C, A, B, D, E.
+// Five landings in the first sky, as ticks for `by_turns`. From best to worst they're C, A, B, D,
+// E.
 pub const flight_a = [180, 72, 504, 84]
 pub const flight_b = [144, 60, 480, 48]
 pub const flight_c = [120, 96, 516, 60]
@@ -41,5 +42,8 @@ pub fn landed(pulls: [Bool], sky: SkyNumber = 1) -> Landing {
 
 // Two bursts of 20 taps, one in every fifth tick, which land in the first sky.
 pub fn drumming() -> List<Bool> {
-  List.filled_by(832, tick => [132, 732].any(from => from <= tick < from + 100 and (tick - from) % 5 == 0))
+  List.filled_by(
+    832,
+    tick => [132, 732].any(from => from <= tick < from + 100 and (tick - from) % 5 == 0),
+  )
 }

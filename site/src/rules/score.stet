@@ -18,6 +18,11 @@ pub fn Score.beats(self, other: Score) -> Bool {
 
 // So a run of new bests can never come round to one that's worse than the first.
 pub proof fn scores_are_ranked(first: Score, second: Score, third: Score) {
-  claim if first == second { not first.beats(second) } else { first.beats(second) != second.beats(first) }
+  claim if first == second {
+    not first.beats(second)
+  } else {
+    first.beats(second) != second.beats(first)
+  }
+
   claim if first.beats(second) and second.beats(third) { first.beats(third) }
 }
