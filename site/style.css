@@ -8,6 +8,7 @@
   --panel: #291d44;
   --line: #f0b94d40;
   --gold: #f0b94d;
+  --ghost: #8fbcff;
   --ivory: #fbf0d8;
   --faded: #c3b4d2;
 }

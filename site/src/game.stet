@@ -4,11 +4,11 @@ import router
 import storage
 import ./bests { Standing }
 import ./logbook
-import ./rules/attempt { Attempt }
+import ./rules/attempt { Attempt, Pilot }
 import ./rules/course { weave }
 import ./rules/ghost { Ghost }
 import ./rules/glider { ticks_per_second }
-import ./rules/landing { landing_of }
+import ./rules/landing { Landing, landing_from, landing_of }
 import ./rules/skies { SkyNumber, sky_of }
 import ./sound
 
@@ -32,6 +32,20 @@ pub var phase = Phase.ready
 
 pub live best = bests.best_on(@course)
 
+// What the address says of a challenge, until a sky is chosen. None of it can be trusted.
+data Invitation { sky: SkyNumber?, code: Text }
+
+var invitation = router.query("challenge").map(code => Invitation { sky: sky_in_address(), code })
+
+pub live challenge = match @invitation {
+  some(invited) if invited.sky == @number => landing_from(invited.code, @course)
+  else => none
+}
+
+pub live is_challenge_unusable = @invitation is not none and @challenge is none
+
+live rival = if @challenge is none { @best } else { @challenge }
+
 // It's none until the player has landed this attempt.
 pub var standing: Standing? = none
 
@@ -50,7 +64,7 @@ var grips = Set<Grip>()
 pub live is_pulling = match @pilot {
   :player => @grips.size > 0
   :weaver => @attempt.course.pulls.get(@attempt.flight.ticks()) == true
-  :recording => false
+  :recording => @challenge?.is_pulled_after(@attempt.flight) == true
 }
 
 // A tap can be over before the next tick, and should still pull.
@@ -58,7 +72,13 @@ var was_tapped = false
 
 fn sky_in_address() -> SkyNumber? { SkyNumber.of(try router.query("sky")?.to_int()) }
 
+pub fn link_to(landing: Landing) -> Text {
+  page = "{window.origin}{window.location.pathname}"
+  "{page}?sky={landing.attempt.course.sky}&challenge={landing.code()}"
+}
+
 pub fn choose(chosen: SkyNumber) {
+  @invitation = none
   @attempt = Attempt(Frozen.of(weave(chosen)), :player)
   start_over()
   router.replace("?sky={chosen}")
@@ -74,15 +94,19 @@ pub fn start_over() {
 }
 
 // Plays back the flight that the carpet was woven from.
-pub fn watch_the_weaver() {
+pub fn watch_the_weaver() { watch(:weaver) }
+
+pub fn watch_the_challenge() { watch(:recording) }
+
+fn watch(watched: Pilot) {
   start_over()
-  @attempt = Attempt(@attempt.course, :weaver)
+  @attempt = Attempt(@attempt.course, watched)
   fly_on()
 }
 
 pub fn fly_on() {
   sound.wake()
-  if @phase == :ready and @pilot == :player { @ghost = @best.map(landing => Ghost(landing)) }
+  if @phase == :ready and @pilot == :player { @ghost = @rival.map(landing => Ghost(landing)) }
   if @phase is :ready | :paused { @phase = :flying }
 }
 

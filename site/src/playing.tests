@@ -70,6 +70,8 @@ pub const result_e = "2 seals, 13.8 rows left, 22.15 seconds"
 
 pub fn code_of(turns: [Int]) -> Text { landed(by_turns(turns)).code() }
 
+pub fn challenge_address(turns: [Int], sky: Str = "1") -> Text { "/?sky={sky}&challenge={code_of(turns)}" }
+
 // Opens the first sky in a browser that has kept this flight as its best there.
 pub fn open_with_best(turns: [Int]) -> BrowserTab {
   tab = open_game(address: "/?sky=1")

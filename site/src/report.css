@@ -1,6 +1,7 @@
 .report { width: min(54rem, 100vw - 1.5rem); padding-bottom: 0 }
 hgroup { text-align: center }
 .summary { color: var(--faded) }
+.verdict { color: var(--ghost) }
 .standing { color: var(--gold) }
 
 .seals { display: flex; flex-wrap: wrap; justify-content: center; gap: 0.5rem 2rem; padding: 0; list-style: none }
@@ -23,6 +24,8 @@ canvas { display: block; width: 100%; contain: size }
 
 /* If the buttons were below the fold, focusing one would scroll the headline away. */
 footer { position: sticky; bottom: 0; padding-block: 0.5rem 0.9rem; background: var(--panel) }
+.invitation { display: flex; flex: 1 0 100%; align-items: center; gap: 0.6rem; color: var(--gold); white-space: nowrap }
+.invitation input { flex: 1; min-width: 0 }
 
 @media (max-width: 640px), (max-height: 680px) {
   .scrap { height: 78px }

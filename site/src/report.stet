@@ -10,6 +10,7 @@ import ./paint/pen { fresh_sheet }
 import ./paint/rug
 import ./rules/attempt { Attempt, Seal }
 import ./rules/carpet { Motif }
+import ./rules/landing { Landing, landing_of, verdict }
 import ./rules/landscape { Ending }
 import ./rules/skies { sky_count }
 import ./words
@@ -27,12 +28,18 @@ pub view Report(ending: Ending) {
       <p class="eyebrow">"Landing report · {game.sky.name}"</p>
       <h2>{words.headline(ending)}</h2>
       <p class="summary">{words.summary(game.attempt)}</p>
+      if game.challenge is some(challenge) {
+        <p class="verdict">
+          <b>{words.verdict(verdict(game.attempt, challenge))}</b>" {words.challenge(challenge.score())}"
+        </p>
+      }
       if game.standing is some(standing) { <p class="standing">{words.standing(standing)}</p> }
     </hgroup>
     <Seals attempt={game.attempt}/>
     <div class="figures"><Scrap/><Route/></div>
     <footer>
-      if ending == :landed {
+      if landing_of(game.attempt) is some(landing) {
+        <Invite landing={landing}/>
         <button on.click={game.start_over()}>"Fly again"</button>
         <button class="primary" autofocus on.click={game.choose(game.number % sky_count + 1)}>
           "Next sky"
@@ -43,6 +50,28 @@ pub view Report(ending: Ending) {
       }
     </footer>
   </dialog.AlertDialog>
+}
+
+// The link is shown as well as copied, since a browser may refuse to copy it.
+view Invite(landing: Landing) {
+  var link: Text? = none
+  var status = ""
+
+  action invite() {
+    restart if running
+
+    address = game.link_to(landing)
+    @link = address
+    @status = if await Clipboard.write(address) { "Copied" } else { "Copy this link" }
+  }
+
+  if @link is some(address) {
+    <div class="invitation">
+      <span role="status">{@status}</span>
+      <input id="link" aria-label="Challenge link" readonly value={address} on.click={document.element("input#link").select()}/>
+    </div>
+  }
+  <button on.click={invite()}>"Challenge a friend"</button>
 }
 
 view Seals(attempt: Attempt) {

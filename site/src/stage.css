@@ -33,7 +33,9 @@
 .banner h2 { font-size: 1.3rem }
 .banner button { margin: 0 }
 
+.choices { display: flex; flex-wrap: wrap; grid-column: 1 / -1; column-gap: inherit }
 .best { color: var(--gold) }
+.challenge { color: var(--ghost) }
 small { color: var(--faded) }
 
 @media (max-width: 940px) {

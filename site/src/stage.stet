@@ -36,7 +36,7 @@ pub view Stage() {
     match game.phase {
       :ready => <Briefing/>
       :paused => <Paused/>
-      :flying | :down => if game.pilot == :weaver { <Watching/> }
+      :flying | :down => if game.pilot != :player { <Watching/> }
       :reported => {}
     }
   </section>
@@ -71,14 +71,23 @@ view Briefing() {
     <p class="eyebrow">"Test flight {game.number}"</p>
     <h2>{game.sky.name}</h2>
     <p>{game.sky.advice}</p>
+    if game.challenge is some(challenge) { <p class="challenge">{words.challenge(challenge.score())}</p> }
+    if game.is_challenge_unusable {
+      <p class="challenge" role="alert">"The challenge in this link couldn't be used."</p>
+    }
     if game.best is some(best) { <p class="best">{words.your_best(best.score())}</p> }
     <p>
       <small>
         "Hold " <kbd>"Space"</kbd> " or the gold button to unravel the carpet. Reach the garden."
       </small>
     </p>
-    <button id="fly" class="primary" autofocus on.click={game.fly_on()}>"Take off"</button>
-    <button on.click={game.watch_the_weaver()}>"Watch the weaver"</button>
+    <div class="choices">
+      <button id="fly" class="primary" autofocus on.click={game.fly_on()}>"Take off"</button>
+      if game.challenge is not none {
+        <button on.click={game.watch_the_challenge()}>"Watch the challenge"</button>
+      }
+      <button on.click={game.watch_the_weaver()}>"Watch the weaver"</button>
+    </div>
   </div>
 }
 
@@ -91,7 +100,11 @@ view Paused() {
 
 view Watching() {
   <div class="notice banner">
-    <p>"This is the flight that your carpet was woven from."</p>
+    if game.pilot == :weaver {
+      <p>"This is the flight that your carpet was woven from."</p>
+    } else {
+      <p>"This is the flight that you've been challenged to beat."</p>
+    }
     <button on.click={game.start_over()}>"Let me try"</button>
   </div>
 }

@@ -3,7 +3,7 @@ import ./bests { Standing }
 import ./rules/attempt { Attempt, Seal, lantern_count }
 import ./rules/carpet { Carpet, Motif, knots_per_row }
 import ./rules/glider { cruising_speed, sink_rate, thin_air, ticks_per_second }
-import ./rules/landing { landing_of }
+import ./rules/landing { Verdict, landing_of }
 import ./rules/landscape { Ending }
 import ./rules/score { Score }
 
@@ -56,6 +56,14 @@ pub fn your_best(score: Score) -> Text { "Your best: {result_of(score)}" }
 pub table standing(place: Standing) -> Text {
   :new_best     => "New best"
   :behind(best) => your_best(best)
+}
+
+pub fn challenge(score: Score) -> Text { "The challenge: {result_of(score)}" }
+
+pub table verdict(outcome: Verdict) -> Str {
+  :won  => "You won!"
+  :tied => "You tied."
+  :lost => "You lost."
 }
 
 pub fn summary(attempt: Attempt) -> Text {

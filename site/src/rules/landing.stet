@@ -53,3 +53,18 @@ pub fn landing_from(code: Str, course: Frozen<Course>) -> Landing? {
 
   landing_of(attempt)
 }
+
+pub type Verdict = won | tied | lost
+
+// How an attempt that's over did against a challenge.
+pub fn verdict(attempt: Attempt, challenge: Landing) -> Verdict {
+  claim match landing_of(attempt) {
+    some(landing) => (result == :won) == landing.score().beats(challenge.score())
+      and (result == :lost) == challenge.score().beats(landing.score())
+    none => result == :lost
+  }
+
+  score = landing_of(attempt)?.score() else return :lost
+  if score == challenge.score() { return :tied }
+  if score.beats(challenge.score()) { :won } else { :lost }
+}
