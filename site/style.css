@@ -42,8 +42,8 @@ dialog {
 dialog::backdrop { background: #0d081a90 }
 dialog footer { display: flex; flex-flow: row wrap; justify-content: center; gap: 0.5rem }
 
-button:not(.primary, .ghost, .plain) { background: #443468 }
-button:not(.primary, .plain):hover { background: #55437f }
+button:not(.primary, .ghost, .plain, .link) { background: #443468 }
+button:not(.primary, .plain, .link):hover { background: #55437f }
 
 @media (max-width: 560px) {
   main > header { gap: 0; padding-inline: 0.6rem 0.2rem }

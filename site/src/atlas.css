@@ -20,6 +20,26 @@ p { color: var(--faded) }
 .pips span { width: 0.85rem; height: 0.85rem; border: 1px dashed var(--faded); border-radius: 50% }
 .pips .won { border: none; background: var(--gold) }
 
+.total { color: var(--gold) }
+
+.by-number { display: flex; flex-flow: row wrap; align-items: center; justify-content: center; gap: 0.5rem }
+.by-number input { width: 5rem }
+.by-number p { flex: 1 0 100%; max-width: none; margin: 0; color: #ff9d85 }
+
+.wild {
+  --background: var(--night);
+  max-width: 26rem;
+  max-height: min(12rem, 60dvh);
+  margin-inline: auto;
+  border-radius: 0.6rem;
+  background: var(--night);
+  text-align: start;
+}
+
+.wild :global(:is(th, td)) { padding-inline: 0.5rem }
+.wild .link { text-align: start }
+.wild .pips { justify-content: end }
+
 @media (max-width: 600px) {
   .skies { grid-template-columns: 1fr 1fr }
 }

@@ -1,5 +1,8 @@
-import test_tabs { css, wait }
-import ./playing { in_the_air, land_the_first_sky, open_game, pull_for, reading }
+import test_tabs { BrowserTab, css, wait }
+import ./playing {
+  code_of, in_the_air, land_the_first_sky, open_game, pull_for, reading, result_a, store_seals,
+}
+import ./rules/samples { flight_a }
 
 with test_tabs
 
@@ -41,4 +44,64 @@ test "opening the skies pauses a flight, and choosing one abandons it" {
   tab.click("Squall Country, 0 of 3 seals")
   expect tab.is_focused("Take off")
   expect reading(tab, ".stripe, .outlook") == "4 rows of knots | Squall: knots"
+}
+
+fn open_with_seals(seals: [(Int, Int)]) -> BrowserTab {
+  tab = open_game()
+  store_seals(tab, seals)
+  tab.reload()
+  tab
+}
+
+test "the wild skies that were landed are listed in order, and every seal is counted" {
+  tab = open_with_seals(List.filled_by(7, index => (index + 1, 1)) + [(42, 3), (9, 2)])
+  expect reading(tab, ".eyebrow") == "Test flight 8" and tab.address() == "/"
+  tab.click("Skies")
+  expect reading(tab, ".total") == "12 seals in all"
+  expect reading(tab, ".wild td:nth-child(1), .wild .link")
+    == "7 | The Singing Dunes | 9 | The Whispering Passage | 42 | The Saffron Dunes"
+  expect [2, 3, 4].map(row => tab.count(css(".wild [aria-rowindex='{row}'] .won"))) == [1, 2, 3]
+  tab.click("The Saffron Dunes")
+  expect reading(tab, ".eyebrow") == "Test flight 42" and tab.address() == "/?sky=42"
+}
+
+test "a new browser has no seals, and no wild skies to list" {
+  tab = open_game()
+  tab.click("Skies")
+  expect reading(tab, ".total") == "0 seals in all" and tab.count(css(".wild")) == 0
+}
+
+test "a sky is opened by its number, and anything else leaves the paused flight alone" {
+  tab = in_the_air()
+  pull_for(tab, 1s)
+  tab.click("Skies")
+  for typed in ["0", "1000", "4.5", "", "rgp"] {
+    tab.type("Sky number", typed)
+    expect not tab.is_visible(css("#refusal"))
+    tab.click("Go")
+    expect reading(tab, "#refusal") == "Enter a whole number from 1 to 999."
+  }
+
+  tab.click("Close")
+  expect tab.is_focused("Fly on") and reading(tab, ".left") == "21 of 24 rows"
+  expect tab.address() == "/"
+  tab.click("Skies")
+  tab.type("Sky number", "999")
+  tab.press("enter")
+  expect reading(tab, ".eyebrow") == "Test flight 999" and tab.address() == "/?sky=999"
+  expect tab.is_focused("Take off")
+}
+
+test "with every sky landed and a best in each, the first opens, and the last can be reached" {
+  set_time_limit(120s)
+  tab = open_with_seals(List.filled_by(999, index => (999 - index, 2)))
+  code = code_of(flight_a)
+  tab.store(:local, "bests", List.filled_by(999, index => "{index + 1} {code}").join("\n"))
+  tab.reload()
+  expect reading(tab, ".eyebrow, .best") == "Test flight 1 | Your best: {result_a}"
+  tab.click("Skies")
+  expect reading(tab, ".total") == "1,998 seals in all"
+  tab.scroll_by(css(".wild"), 0.0, 100_000.0)
+  wait(1s)
+  expect tab.texts(css(".wild td:nth-child(1)")).last() == "999"
 }

@@ -1,7 +1,7 @@
 // The most seals that one flight has earned in each sky, which the browser remembers.
 import json { Json }
 import storage
-import ./rules/skies { SkyNumber, lessons }
+import ./rules/skies { SkyNumber, sky_count }
 
 data Entry { sky: Int, seals: Int }
 Entry is Json
@@ -22,20 +22,42 @@ fn Logbook.record(edit self, sky: Int, seals: Int) {
   @entries.push(Entry { sky, seals })
 }
 
+// The skies that have been landed, in order.
+fn Logbook.landed(self) -> List<SkyNumber> {
+  claim every sky in 1..=sky_count { result.has(sky) == (@best(sky) > 0) }
+  claim every place in 1..result.size { result[place - 1] < result[place] }
+
+  var skies = List<SkyNumber>()
+  for sky in 1..=sky_count {
+    if @best(sky) > 0 { skies.push(sky) }
+  }
+
+  skies
+}
+
+// The lowest-numbered sky that hasn't been landed, or else the first.
+fn Logbook.next_to_fly(self) -> SkyNumber {
+  claim every sky in 1..result { @best(sky) > 0 }
+  claim if @best(result) > 0 {
+    result == 1 and every sky in 1..=sky_count { @best(sky) > 0 }
+  }
+
+  for sky in 1..=sky_count {
+    if @best(sky) <= 0 { return sky }
+  }
+
+  1
+}
+
 live saved = storage.slot("logbook", Logbook {})
 
 pub fn best(sky: Int) -> Int { @saved.value.best(sky) }
 
 pub fn record(sky: SkyNumber, seals: Int) { @saved.change(it => it.record(sky, seals)) }
 
-// The first lesson that hasn't been landed, or else the first wild sky.
-pub fn next_to_fly() -> SkyNumber {
-  for sky in 1..=lessons.size {
-    if best(sky) == 0 { return sky }
-  }
+pub fn landed() -> List<SkyNumber> { @saved.value.landed() }
 
-  lessons.size + 1
-}
+pub fn next_to_fly() -> SkyNumber { @saved.value.next_to_fly() }
 
 test "a worse flight never replaces a better one, in its own sky or another" {
   var book = Logbook {}

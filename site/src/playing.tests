@@ -70,7 +70,9 @@ pub const result_e = "2 seals, 13.8 rows left, 22.15 seconds"
 
 pub fn code_of(turns: [Int]) -> Text { landed(by_turns(turns)).code() }
 
-pub fn challenge_address(turns: [Int], sky: Str = "1") -> Text { "/?sky={sky}&challenge={code_of(turns)}" }
+pub fn challenge_address(turns: [Int], sky: Str = "1") -> Text {
+  "/?sky={sky}&challenge={code_of(turns)}"
+}
 
 // Opens the first sky in a browser that has kept this flight as its best there.
 pub fn open_with_best(turns: [Int]) -> BrowserTab {
@@ -96,12 +98,18 @@ pub fn map_color(tab: BrowserTab, x: F64, y: F64, map: Str = ".route", end: F64 
 
 pub fn has_ghost(tab: BrowserTab) -> Bool { tab.name_of(css(".sky")).contains("ghost") }
 
-// Whether the report draws this flight in the first sky as the ghost's. The line is about two pixels
-// wide, so this looks a little above and below too.
+// Whether the report draws this flight in the first sky as the ghost's. The line is about two
+// pixels wide, so this looks a little above and below too.
 pub fn shows_ghost_route(tab: BrowserTab, turns: [Int]) -> Bool {
   route = landed(by_turns(turns)).attempt.flight.route
   [210, 500, 1000].all(tick => {
     (x, y) = (F64(route[tick].x) / 1000.0, F64(route[tick].y) / 1000.0)
     [y - 2.0, y, y + 2.0].any(height => map_color(tab, x, height) == "#8fbcff")
   })
+}
+
+// Saves a logbook with these skies and seals, as the page has always written one.
+pub fn store_seals(tab: BrowserTab, seals: [(Int, Int)]) {
+  entries = seals.map(((sky, count)) => "\{\"sky\":{sky},\"seals\":{count}}")
+  tab.store(:local, "logbook", "\{\"entries\":[{entries.join(",")}]}")
 }

@@ -30,7 +30,8 @@ pub view Report(ending: Ending) {
       <p class="summary">{words.summary(game.attempt)}</p>
       if game.challenge is some(challenge) {
         <p class="verdict">
-          <b>{words.verdict(verdict(game.attempt, challenge))}</b>" {words.challenge(challenge.score())}"
+          <b>{words.verdict(verdict(game.attempt, challenge))}</b>
+          " {words.challenge(challenge.score())}"
         </p>
       }
       if game.standing is some(standing) { <p class="standing">{words.standing(standing)}</p> }
@@ -68,7 +69,13 @@ view Invite(landing: Landing) {
   if @link is some(address) {
     <div class="invitation">
       <span role="status">{@status}</span>
-      <input id="link" aria-label="Challenge link" readonly value={address} on.click={document.element("input#link").select()}/>
+      <input
+        id="link"
+        aria-label="Challenge link"
+        readonly
+        value={address}
+        on.click={document.element("input#link").select()}
+      />
     </div>
   }
   <button on.click={invite()}>"Challenge a friend"</button>

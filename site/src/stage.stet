@@ -71,7 +71,9 @@ view Briefing() {
     <p class="eyebrow">"Test flight {game.number}"</p>
     <h2>{game.sky.name}</h2>
     <p>{game.sky.advice}</p>
-    if game.challenge is some(challenge) { <p class="challenge">{words.challenge(challenge.score())}</p> }
+    if game.challenge is some(challenge) {
+      <p class="challenge">{words.challenge(challenge.score())}</p>
+    }
     if game.is_challenge_unusable {
       <p class="challenge" role="alert">"The challenge in this link couldn't be used."</p>
     }
