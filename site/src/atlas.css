@@ -27,7 +27,7 @@ p { color: var(--faded) }
 .by-number p { flex: 1 0 100%; max-width: none; margin: 0; color: #ff9d85 }
 
 .wild {
-  --background: var(--night);
+  --row-background: var(--night);
   max-width: 26rem;
   max-height: min(12rem, 60dvh);
   margin-inline: auto;
@@ -36,6 +36,7 @@ p { color: var(--faded) }
   text-align: start;
 }
 
+.wild :global(table) { min-width: 0 }
 .wild :global(:is(th, td)) { padding-inline: 0.5rem }
 .wild .link { text-align: start }
 .wild .pips { justify-content: end }

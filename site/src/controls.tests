@@ -44,6 +44,13 @@ test "reading the instructions pauses the flight" {
   expect tab.is_focused("Fly on")
 }
 
+test "the instructions explain the ghost, challenges and the list of skies" {
+  tab = open_game()
+  tab.press("h")
+  expect reading(tab, ".help p b") == "Race your best. | Challenge a friend. | Collect the skies."
+  expect tab.is_visible("Hide or show the ghost")
+}
+
 test "the report waits for a dialog that was opened just after the crash, and hears shortcuts" {
   tab = in_the_air()
   wait(4s)

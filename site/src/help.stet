@@ -35,6 +35,22 @@ pub view Help(on.close) {
       "The lanterns hang along the weaver's own route. "
       "Land in the garden, light them all, and keep as much carpet as she did to earn three seals."
     </p>
+    <p>
+      <b>"Race your best."</b>
+      "Your best landing in each sky is kept: most seals, then most carpet, then least time. "
+      "It flies beside you as a see-through ghost, which can't touch you or light a lantern. "
+      <kbd>"G"</kbd> " or the ghost button hides or shows it."
+    </p>
+    <p>
+      <b>"Challenge a friend."</b>
+      "A landing's report gives you a link to that flight. "
+      "Whoever opens it can watch it, and races it as their ghost until they choose a sky. "
+      "The better landing wins, and a crash loses."
+    </p>
+    <p>
+      <b>"Collect the skies."</b>
+      "Skies lists the ones that you've landed, with all your seals, and opens any by its number."
+    </p>
     <shortcuts.Sheet class="keys" commands={controls.commands}/>
     <footer><button class="primary" on.click={on.close()}>"Close"</button></footer>
   </dialog.Dialog>

@@ -1,5 +1,7 @@
-import test_tabs { BrowserTab, css, open_blank_tab }
-import ./playing { open_game, wait_for_report }
+import test_tabs { BrowserTab, css, open_blank_tab, wait }
+import ./playing { challenge_address, code_of, fly, open_game, store_seals, wait_for_report }
+import ./rules/course { weave }
+import ./rules/samples { flight_a, flight_b, flight_d, landed }
 
 with test_tabs
 
@@ -40,4 +42,65 @@ test "the toolbar fits a narrow touch screen, with the title on two lines" {
   tab.visit("/")
   expect is_in_sight(tab, "header button", width, 568) and tab.bounding_box(css("h1")).height < 40.0
   expect tab.bounding_boxes(css("header button")).all(box => box.width >= 30.0)
+}
+
+const small_screens = [(320, 568), (360, 640), (568, 320), (740, 360), (1024, 500)]
+
+fn open_phone(address: Str, bests: Str) -> BrowserTab {
+  tab = open_blank_tab()
+  tab.add_touch_screen()
+  tab.store(:local, "bests", bests)
+  tab.visit(address)
+  tab.set_frame_rate(5)
+  wait(400ms)
+  tab
+}
+
+test "the longest briefing, with a best and a challenge, leaves the gold button clear" {
+  set_time_limit(120s)
+  code = landed(weave(6).pulls, sky: 6).code()
+  tab = open_phone("/?sky=6&challenge={each("nonsense", code)}", "6 {code}")
+  expect tab.count(css(".best, .challenge")) == 2
+  for (width, height) in small_screens {
+    tab.resize(width, height)
+    wait(400ms)
+    expect is_in_sight(tab, ".notice, .notice button, .pull", width, height)
+    expect not tab.bounding_box(css(".notice")).overlaps(tab.bounding_box(css(".pull")))
+  }
+}
+
+test "a landing's report shows its results and its link, with nothing hidden by the buttons" {
+  set_time_limit(120s)
+  tab = open_phone(challenge_address(flight_d), "1 {code_of(flight_a)}")
+  fly(tab, flight_b)
+  for (width, height) in small_screens {
+    tab.resize(width, height)
+
+    // The report opens afresh when the help is closed.
+    tab.press("h")
+    tab.press("escape")
+    tab.click("Challenge a friend")
+    wait(400ms)
+    expect is_in_sight(tab, "dialog, dialog hgroup, dialog footer button, #link", width, height)
+    expect not tab.bounding_box(css("dialog hgroup"))
+      .overlaps(tab.bounding_box(css("dialog footer")))
+    expect not tab.overflows_horizontally(css("dialog"))
+  }
+}
+
+test "the list of skies fits across, and a refused number's message is in sight" {
+  set_time_limit(120s)
+  tab = open_phone("/", "")
+  store_seals(tab, [(9, 3), (999, 1)])
+  for (width, height) in small_screens {
+    tab.resize(width, height)
+    tab.click("Skies")
+    expect is_in_sight(tab, "dialog, dialog hgroup, dialog :focus", width, height)
+    tab.press_in("Sky number", "enter")
+    wait(400ms)
+    expect is_in_sight(tab, "#sky-number, #refusal", width, height)
+    expect not tab.overflows_horizontally(css("dialog"))
+      and not tab.overflows_horizontally(css(".wild"))
+    tab.press("escape")
+  }
 }

@@ -24,10 +24,11 @@ canvas { display: block; width: 100%; contain: size }
 
 /* If the buttons were below the fold, focusing one would scroll the headline away. */
 footer { position: sticky; bottom: 0; padding-block: 0.5rem 0.9rem; background: var(--panel) }
-.invitation { display: flex; flex: 1 0 100%; align-items: center; gap: 0.6rem; color: var(--gold); white-space: nowrap }
+.invitation { display: flex; flex: 1 0 100%; align-items: center; gap: 0.6rem; min-width: 0; color: var(--gold); white-space: nowrap }
 .invitation input { flex: 1; min-width: 0 }
 
 @media (max-width: 640px), (max-height: 680px) {
+  .summary, .verdict, .standing { margin-block: 0; font-size: 0.85rem }
   .scrap { height: 78px }
   .route { height: 110px }
 }
@@ -36,9 +37,14 @@ footer { position: sticky; bottom: 0; padding-block: 0.5rem 0.9rem; background: 
   .seals { display: grid }
 }
 
+@media (max-width: 440px) {
+  .invite { flex-basis: 100% }
+}
+
 @media (max-height: 480px) and (min-width: 641px) {
   .report { padding-top: 0.5rem }
-  .figures { display: grid; grid-template-columns: 2fr 3fr; gap: 1rem; align-items: end }
+  .figures { display: grid; grid-template-columns: 2fr 3fr; gap: 1rem; align-items: end; margin-block: 0 }
+  .seals { margin-block: 0.4rem }
   figure { margin: 0 }
   .route { height: 78px }
   footer { margin: 0; padding-bottom: 0.5rem }

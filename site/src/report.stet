@@ -78,7 +78,7 @@ view Invite(landing: Landing) {
       />
     </div>
   }
-  <button on.click={invite()}>"Challenge a friend"</button>
+  <button class="invite" on.click={invite()}>"Challenge a friend"</button>
 }
 
 view Seals(attempt: Attempt) {

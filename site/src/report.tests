@@ -107,3 +107,13 @@ test "on a phone that's on its side, the report shows its headline, scrap and ro
   buttons = tab.bounding_box(css(".report footer"))
   expect tab.bounding_boxes(css(".scrap, .route")).all(box => box.y + box.height <= buttons.y)
 }
+
+test "a landing's report has room for them there too, and for its result" {
+  set_time_limit(120s)
+  tab = in_the_air()
+  tab.resize(740, 360)
+  land_the_first_sky(tab)
+  expect tab.bounding_box(css(".report h2")).y >= 0.0 and tab.is_visible("New best")
+  buttons = tab.bounding_box(css(".report footer"))
+  expect tab.bounding_boxes(css(".scrap, .route")).all(box => box.y + box.height <= buttons.y)
+}

@@ -56,3 +56,18 @@ small { color: var(--faded) }
   .notice { justify-self: end; row-gap: 0.1rem; padding: 0.5rem 1rem; font-size: 0.85rem }
   h2 { font-size: 1.2rem }
 }
+
+/* To make room for results, the briefing is set tighter, and loses the hint that the gold button repeats. */
+@media (max-width: 560px) and (max-height: 700px), (max-height: 560px) {
+  .notice:has(.best, .challenge) {
+    gap: 0 0.5rem;
+    max-width: min(36rem, 100%);
+    padding: 0.4rem 0.75rem;
+    font-size: 0.85rem;
+  }
+
+  .notice:has(.best, .challenge) :is(.eyebrow, h2) { grid-column: auto }
+  .notice:has(.best, .challenge) h2 { font-size: 1.2rem }
+  .notice:has(.best, .challenge) button { min-height: 2.2rem; padding: 0 0.75rem }
+  .notice:has(.best, .challenge) .hint { display: none }
+}

@@ -78,7 +78,7 @@ view Briefing() {
       <p class="challenge" role="alert">"The challenge in this link couldn't be used."</p>
     }
     if game.best is some(best) { <p class="best">{words.your_best(best.score())}</p> }
-    <p>
+    <p class="hint">
       <small>
         "Hold " <kbd>"Space"</kbd> " or the gold button to unravel the carpet. Reach the garden."
       </small>
