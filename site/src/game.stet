@@ -106,8 +106,17 @@ fn watch(watched: Pilot) {
 
 pub fn fly_on() {
   sound.wake()
-  if @phase == :ready and @pilot == :player { @ghost = @rival.map(landing => Ghost(landing)) }
+  if @phase == :ready and @pilot == :player { call_ghost() }
   if @phase is :ready | :paused { @phase = :flying }
+}
+
+fn call_ghost() {
+  // Whatever was sent or saved, it's a landing on the course that's about to be flown.
+  claim if @ghost is some(called) {
+    called.landing.attempt.course == @attempt.course and called.flight.ticks() == 0
+  }
+
+  @ghost = @rival.map(landing => Ghost(landing))
 }
 
 pub fn toggle_ghost() { @ghost_hidden.set(not @is_ghost_hidden) }
@@ -197,22 +206,40 @@ task fly {
 
   let_go_of_all()
   @phase = :down
-  if @pilot == :player { record_flight() }
-}
-
-fn record_flight() {
-  logbook.record(@number, @attempt.seal_count())
-  if landing_of(@attempt) is some(landing) { @standing = bests.offer(landing) }
+  if @pilot == :player { logbook.record(@number, @attempt.seal_count()) }
+  if @pilot == :player and landing_of(@attempt) is some(landing) {
+    @standing = bests.offer(landing)
+  }
 }
 
 fn tick() {
   (knot, lanterns_lit) = (@attempt.flight.spent.size, @attempt.lanterns_lit())
-  @attempt.step(@is_pulling or @was_tapped)
-  @was_tapped = false
-  if edit @ghost is some(racing) { racing.step() }
+  step_flights()
   if @attempt.flight.spent.get(knot) is some(motif) { sound.play_knot(motif, knot) }
   if @attempt.lanterns_lit() > lanterns_lit { sound.play_lantern() }
   if @attempt.flight.ending is some(ending) { sound.play_ending(ending) }
+}
+
+fn step_flights() {
+  // The player's flight follows from the player's own presses, whatever ghost there is.
+  claim if old @attempt.pilot == :player {
+    @attempt.flight == (old @attempt.flight).stepped(
+      old @attempt.course.land,
+      old @grips.size > 0 or old @was_tapped,
+    )
+  }
+
+  // The ghost flies one tick for each of the player's, until it has landed.
+  claim if old @ghost is some(before) {
+    @ghost is some(after)
+      and after.landing == before.landing
+      and after.flight.ticks()
+        == min(before.flight.ticks() + 1, before.landing.attempt.flight.ticks())
+  }
+
+  @attempt.step(@is_pulling or @was_tapped)
+  @was_tapped = false
+  if edit @ghost is some(racing) { racing.step() }
 }
 
 task report_after_a_moment {

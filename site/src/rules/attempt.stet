@@ -1,6 +1,6 @@
 // Someone's try at a course, and how it's judged.
 import ./course { Course, weave }
-import ./flight { Flight, Waypoint, flown }
+import ./flight { Flight, Waypoint, can_be_flown, flown }
 import ./glider { Glider, span }
 import ./landscape { Ending }
 
@@ -39,13 +39,14 @@ pub type Attempt {
   pub readonly flight: Flight,
   pub readonly lanterns: List<Lantern>,
   // Whether the thread was pulled in each tick so far.
-  pulls: ProofOnly<List<Bool>> = proof_only([]),
+  pub readonly pulls: ProofOnly<List<Bool>> = proof_only([]),
 }
   // The carpet that's flown is the one that was verified.
   claim @flight.carpet.knots == @course.knots
   // So is the landscape, and the rules are those that it was verified by.
   claim @flight == flown(@course.land, @course.knots, @pulls)
   claim @flight.is_over(@course.land)
+  claim can_be_flown(@course.land, @course.knots, @pulls)
   // Nobody takes over a flight that someone else began.
   claim every method { @course == old @course and @pilot == old @pilot }
   // Whoever pulls just as the weaver did lands.

@@ -148,6 +148,34 @@ pub spec fn flown(land: Landscape, knots: [Motif], pulls: [Bool]) -> Flight {
   flown(land, knots, pulls[..pulls.size - 1]).stepped(land, last)
 }
 
+// Whether each of these ticks can be flown, with no number overflowing.
+pub spec fn can_be_flown(land: Landscape, knots: [Motif], pulls: [Bool]) -> Bool {
+  every tick in 0..pulls.size {
+    flown(land, knots, pulls[..tick]).stepped(land, pulls[tick]) returns _
+  }
+}
+
+// The first pulls of a flight fly the first part of its route, and all of it if that's the end.
+pub proof fn a_flight_begins_as_its_pulls_do(
+  land: Landscape,
+  knots: [Motif],
+  pulls: [Bool],
+  count: Int,
+) {
+  require 0 <= count <= pulls.size and can_be_flown(land, knots, pulls)
+
+  spec part = flown(land, knots, pulls[..count])
+  spec whole = flown(land, knots, pulls)
+  claim part.route.is_prefix_of(whole.route)
+  claim if part.ending is none { part.ticks() == count } else { part == whole }
+
+  if count < pulls.size {
+    a_flight_begins_as_its_pulls_do(land, knots, pulls[..pulls.size - 1], count)
+  } else if count > 0 {
+    a_flight_begins_as_its_pulls_do(land, knots, pulls[..count - 1], count - 1)
+  }
+}
+
 // Flies a fresh carpet for one tick for each item of `pulls`, which says if the button is held.
 pub fn replay(land: Landscape, knots: [Motif], pulls: [Bool]) -> Flight {
   claim result.carpet.knots == knots and result.is_over(land)

@@ -2,7 +2,7 @@
 // so nothing that it says about itself has to be believed.
 import ./attempt { Attempt }
 import ./course { Course }
-import ./flight { Flight }
+import ./flight { Flight, a_flight_begins_as_its_pulls_do, flown }
 import ./landscape { Ending }
 import ./recording
 import ./score { Score }
@@ -19,6 +19,9 @@ pub fn landing_of(attempt: Attempt) -> Landing? {
 }
 
 pub fn Landing.score(self) -> Score {
+  claim result.seals == @attempt.seal_count() and result.ticks == @attempt.flight.route.size
+  claim result.area == @attempt.course.knots.size - @attempt.flight.spent.size
+
   flight = @attempt.flight
   Score { seals: @attempt.seal_count(), area: flight.carpet.area(), ticks: flight.ticks() }
 }
@@ -27,6 +30,30 @@ pub fn Landing.score(self) -> Score {
 // knots, so that a long pull is shown as one.
 pub fn Landing.is_pulled_after(self, follower: Flight) -> Bool {
   follower.is_undoing_a_knot() or @attempt.flight.route.get(follower.ticks())?.knot is not none
+}
+
+// Whether a flight is just what this one was, after as many ticks.
+pub spec fn Landing.is_followed_by(self, follower: Flight) -> Bool {
+  follower.ticks() <= @attempt.pulls.size
+    and follower
+      == flown(@attempt.course.land, @attempt.course.knots, @attempt.pulls[..follower.ticks()])
+}
+
+// To follow a landing it's enough to pull when it spent a knot, since no other pull did anything.
+pub proof fn Landing.is_followed_on(self, follower: Flight, is_pulling: Bool) {
+  require @is_followed_by(follower)
+  require follower.is_undoing_a_knot() or is_pulling == @is_pulled_after(follower)
+
+  spec next = follower.stepped(@attempt.course.land, is_pulling)
+  claim @is_followed_by(next) and next.route.is_prefix_of(@attempt.flight.route)
+  claim next.ticks() == min(follower.ticks() + 1, @attempt.flight.ticks())
+  claim (next.ending is not none) == (next == @attempt.flight)
+
+  spec course = @attempt.course
+  a_flight_begins_as_its_pulls_do(course.land, course.knots, @attempt.pulls, follower.ticks())
+  if follower.ending is none {
+    a_flight_begins_as_its_pulls_do(course.land, course.knots, @attempt.pulls, follower.ticks() + 1)
+  }
 }
 
 pub fn Landing.code(self) -> Text {
