@@ -2,6 +2,7 @@
 // from these, in logbook.stet, so that nothing which happens to a flight can cost any.
 import json { Json }
 import storage
+import ./rules/carpet { most_knots }
 import ./rules/course { Course }
 import ./rules/landing { Landing, landing_from }
 import ./rules/score { Score }
@@ -31,6 +32,17 @@ fn Bests.offer(edit self, landing: Landing) -> Standing {
   }
 
   claim every other: Int { other == sky or @codes.get(other) == (old @codes).get(other) }
+
+  // The best that's read back afterward is never worse than the old one, or than this landing.
+  claim if landing.attempt.course.knots.size <= most_knots {
+    if @on(landing.attempt.course) returns back {
+      back is some(now)
+        and not landing.score().beats(now.score())
+        and (if best is some(kept) { not kept.score().beats(now.score()) })
+    }
+  } by {
+    if landing.attempt.course.knots.size <= most_knots { landing.comes_back_from_its_code() }
+  }
 
   course = landing.attempt.course
   if @on(course) is some(kept) and not landing.score().beats(kept.score()) {

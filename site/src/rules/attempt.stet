@@ -54,6 +54,8 @@ pub type Attempt {
   // The lanterns hang on her route, and each is lit just if this flight has passed near it.
   claim @lanterns.size == lantern_count
   claim every lantern in @lanterns { lantern.hangs_on(@course.weavers_flight.route) }
+  // They hang in the same places for everyone.
+  claim @lanterns.map(lantern => Lantern { ..lantern, lit_at: none }) == hang_lanterns(@course)
   claim every lantern in @lanterns {
     (lantern.lit_at is not none) == lantern.is_passed_by(@flight.route)
   }
@@ -124,6 +126,16 @@ pub fn Attempt.seal_count(self) -> Int {
   claim (result > 0) == (@flight.ending == Ending.landed)
 
   Seal.all.count(seal => @has_earned(seal))
+}
+
+// The seals go by the flight alone, whoever flew it.
+pub proof fn Attempt.earns_the_same_as(self, other: Attempt) {
+  require other.course == @course and other.flight == @flight
+  claim other.seal_count() == @seal_count()
+
+  prove every index in 0..lantern_count {
+    other.lanterns[index].x == @lanterns[index].x and other.lanterns[index].y == @lanterns[index].y
+  }
 }
 
 // A claim about the page's attempt needs to be shown that there can be one.

@@ -1,6 +1,7 @@
 // A flight that reached the garden. One that comes from a link or from storage is flown again here,
 // so nothing that it says about itself has to be believed.
 import ./attempt { Attempt }
+import ./carpet { most_knots }
 import ./course { Course }
 import ./flight { Flight, a_flight_begins_as_its_pulls_do, flown }
 import ./landscape { Ending }
@@ -56,9 +57,27 @@ pub proof fn Landing.is_followed_on(self, follower: Flight, is_pulling: Bool) {
   }
 }
 
+// Whether these are just the ticks in which it spent a knot.
+pub spec fn Landing.spent_knots_in(self, knot_ticks: [u16]) -> Bool {
+  every tick in 0..@attempt.flight.ticks() {
+    knot_ticks.any(knot => knot == tick) == (@attempt.flight.route[tick].knot is not none)
+  }
+}
+
 pub fn Landing.code(self) -> Text {
+  claim if @attempt.course.knots.size <= most_knots {
+    result.size < 1300 and recording.decode(result) is some(ticks) and @spent_knots_in(ticks)
+  }
+
   var knot_ticks = List<u16>()
   for tick, point in @attempt.flight.route {
+    invariant knot_ticks.size
+      == @attempt.flight.route[..tick].filter_map(earlier => earlier.knot).size
+    invariant every knot in knot_ticks { knot < tick }
+    invariant every earlier in 0..tick {
+      knot_ticks.any(knot => knot == earlier) == (@attempt.flight.route[earlier].knot is not none)
+    }
+
     // A u16 holds 18 minutes of ticks, and no carpet stays up for nearly so long.
     if point.knot is not none { knot_ticks.push(u16(tick)) }
   }
@@ -72,13 +91,59 @@ pub fn landing_from(code: Str, course: Frozen<Course>) -> Landing? {
     landing.attempt.course == course and landing.attempt.pilot == :recording
   }
 
+  // A landing's own code gives that very flight.
+  claim every original: Landing {
+    if original.attempt.course == course
+        and recording.decode(code) is some(ticks)
+        and original.spent_knots_in(ticks) {
+      result is some(landing) and landing.attempt.flight == original.attempt.flight
+    }
+  }
+
   knot_ticks = try recording.decode(code)
   var attempt = Attempt(course, :recording)
   while attempt.flight.ending is none {
-    attempt.step(knot_ticks.any(tick => tick == attempt.flight.ticks()))
+    invariant attempt.course == course and attempt.pilot == :recording
+    invariant every original: Landing {
+      if original.attempt.course == course and original.spent_knots_in(knot_ticks) {
+        original.is_followed_by(attempt.flight)
+          and (attempt.flight.ending is none or attempt.flight == original.attempt.flight)
+          and (attempt.flight.ending is not none
+            or attempt.flight.ticks() < original.attempt.flight.ticks())
+      }
+    }
+
+    is_pulling = knot_ticks.any(tick => tick == attempt.flight.ticks())
+    spec before = attempt.flight
+    attempt.step(is_pulling)
+    prove every original: Landing {
+      if original.attempt.course == course and original.spent_knots_in(knot_ticks) {
+        original.is_followed_by(attempt.flight)
+          and (attempt.flight.ending is none or attempt.flight == original.attempt.flight)
+          and (attempt.flight.ending is not none
+            or attempt.flight.ticks() < original.attempt.flight.ticks())
+      }
+    } by {
+      if original.attempt.course == course and original.spent_knots_in(knot_ticks) {
+        original.is_followed_on(before, is_pulling)
+      }
+    }
   }
 
   landing_of(attempt)
+}
+
+// What's kept or sent is the flight that was flown, and earns what it did.
+pub proof fn Landing.comes_back_from_its_code(self) {
+  require @attempt.course.knots.size <= most_knots
+  claim if landing_from(@code(), @attempt.course) returns back {
+    back is some(again) and again.attempt.flight == @attempt.flight and again.score() == @score()
+  }
+
+  if landing_from(@code(), @attempt.course) returns some(again) {
+    prove again.attempt.flight == @attempt.flight
+    @attempt.earns_the_same_as(again.attempt)
+  }
 }
 
 pub type Verdict = won | tied | lost

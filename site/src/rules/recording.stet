@@ -10,9 +10,16 @@ const checksum_size = 4
 // as a flight that nobody flew. Hex has no punctuation for a chat program to trim from a link.
 pub fn encode(knot_ticks: [u16]) -> Text {
   claim result.size == 4 * knot_ticks.size + 8
+  claim if knot_ticks.size <= most_knots { decode(result) == knot_ticks }
 
   var bytes = List<u8>()
-  for tick in knot_ticks { bytes.put_be16(tick) }
+  for done, tick in knot_ticks {
+    invariant bytes.size == 2 * done
+      and every knot in 0..done { bytes.be16(2 * knot) == knot_ticks[knot] }
+
+    bytes.put_be16(tick)
+  }
+
   bytes.put_be32(crc.crc32(0, bytes))
   codec.hex(bytes)
 }
