@@ -57,16 +57,18 @@ pub proof fn Landing.is_followed_on(self, follower: Flight, is_pulling: Bool) {
   }
 }
 
-// Whether these are just the ticks in which it spent a knot.
-pub spec fn Landing.spent_knots_in(self, knot_ticks: [u16]) -> Bool {
-  every tick in 0..@attempt.flight.ticks() {
+// Whether it was flown on this course, and spent its knots in just these ticks.
+pub spec fn Landing.is_recorded_as(self, knot_ticks: [u16], course: Frozen<Course>) -> Bool {
+  @attempt.course == course and every tick in 0..@attempt.flight.ticks() {
     knot_ticks.any(knot => knot == tick) == (@attempt.flight.route[tick].knot is not none)
   }
 }
 
 pub fn Landing.code(self) -> Text {
   claim if @attempt.course.knots.size <= most_knots {
-    result.size < 1300 and recording.decode(result) is some(ticks) and @spent_knots_in(ticks)
+    result.size < 1300
+      and recording.decode(result) is some(ticks)
+      and @is_recorded_as(ticks, @attempt.course)
   }
 
   var knot_ticks = List<u16>()
@@ -85,6 +87,16 @@ pub fn Landing.code(self) -> Text {
   recording.encode(knot_ticks)
 }
 
+// Whether a flight that follows this one is either still short of its end, or has become it.
+spec fn Landing.is_retraced_by(self, follower: Flight) -> Bool {
+  @is_followed_by(follower)
+    and (if follower.ending is none {
+      follower.ticks() < @attempt.flight.ticks()
+    } else {
+      follower == @attempt.flight
+    })
+}
+
 // It's none if the code can't be read, or if its pulls don't land on this course.
 pub fn landing_from(code: Str, course: Frozen<Course>) -> Landing? {
   claim if result is some(landing) {
@@ -93,9 +105,7 @@ pub fn landing_from(code: Str, course: Frozen<Course>) -> Landing? {
 
   // A landing's own code gives that very flight.
   claim every original: Landing {
-    if original.attempt.course == course
-        and recording.decode(code) is some(ticks)
-        and original.spent_knots_in(ticks) {
+    if recording.decode(code) is some(ticks) and original.is_recorded_as(ticks, course) {
       result is some(landing) and landing.attempt.flight == original.attempt.flight
     }
   }
@@ -105,28 +115,16 @@ pub fn landing_from(code: Str, course: Frozen<Course>) -> Landing? {
   while attempt.flight.ending is none {
     invariant attempt.course == course and attempt.pilot == :recording
     invariant every original: Landing {
-      if original.attempt.course == course and original.spent_knots_in(knot_ticks) {
-        original.is_followed_by(attempt.flight)
-          and (attempt.flight.ending is none or attempt.flight == original.attempt.flight)
-          and (attempt.flight.ending is not none
-            or attempt.flight.ticks() < original.attempt.flight.ticks())
-      }
+      if original.is_recorded_as(knot_ticks, course) { original.is_retraced_by(attempt.flight) }
     }
 
     is_pulling = knot_ticks.any(tick => tick == attempt.flight.ticks())
     spec before = attempt.flight
     attempt.step(is_pulling)
     prove every original: Landing {
-      if original.attempt.course == course and original.spent_knots_in(knot_ticks) {
-        original.is_followed_by(attempt.flight)
-          and (attempt.flight.ending is none or attempt.flight == original.attempt.flight)
-          and (attempt.flight.ending is not none
-            or attempt.flight.ticks() < original.attempt.flight.ticks())
-      }
+      if original.is_recorded_as(knot_ticks, course) { original.is_retraced_by(attempt.flight) }
     } by {
-      if original.attempt.course == course and original.spent_knots_in(knot_ticks) {
-        original.is_followed_on(before, is_pulling)
-      }
+      if original.is_recorded_as(knot_ticks, course) { original.is_followed_on(before, is_pulling) }
     }
   }
 
@@ -141,7 +139,6 @@ pub proof fn Landing.comes_back_from_its_code(self) {
   }
 
   if landing_from(@code(), @attempt.course) returns some(again) {
-    prove again.attempt.flight == @attempt.flight
     @attempt.earns_the_same_as(again.attempt)
   }
 }
