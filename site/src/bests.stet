@@ -11,7 +11,7 @@ import ./rules/score { Score }
 pub type Standing = new_best | behind(Score)
 
 data Bests { codes: Map<Int, Text> = Map() }
-Bests is Json
+Bests is Json  // A slot asks for this, though it's saved as lines.
 
 fn Bests.on(self, course: Frozen<Course>) -> Landing? {
   landing_from(try @codes.get(course.sky), course)

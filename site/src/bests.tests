@@ -1,7 +1,7 @@
 import test_tabs { BrowserTab, css, wait }
 import ./playing {
-  code_of, fly, fly_again, open_game, open_with_best, reading, result_a, result_b, result_c,
-  take_off_and_pull, wait_for_report,
+  code_of, fly, has_ghost, fly_again, open_game, open_with_best, reading, result_a, result_b,
+  result_c, result_e, store_seals, take_off_and_pull, wait_for_report,
 }
 import ./rules/course { weave }
 import ./rules/samples { by_turns, flight_a, flight_b, flight_c, flight_d, flight_e, landed }
@@ -56,21 +56,27 @@ fn has_three_seals(tab: BrowserTab) -> Bool {
   is_shown
 }
 
+fn takes_off_with_a_ghost(tab: BrowserTab) -> Bool {
+  tab.click("Take off")
+  has_ghost(tab)
+}
+
 test "old seals outlast a worse best, and damage to it" with test_tabs {
   set_time_limit(120s)
   tab = open_game(address: "/?sky=1")
   tab.store(:local, "logbook", `{"entries":[{"sky":1,"seals":3}]}`)
   expect tab.count(css(".best")) == 0
   fly(tab, flight_b)
-  expect reading(tab, ".standing") == "New best" and has_three_seals(tab)
+  expect reading(tab, ".standing") == "New best" and not has_ghost(tab) and has_three_seals(tab)
   tab.reload()
-  expect reading(tab, ".best") == "Your best: {result_b}"
+  expect reading(tab, ".best") == "Your best: {result_b}" and takes_off_with_a_ghost(tab)
 
   kept = tab.stored(:local, "bests") else panic("a best was kept")
   for damaged in [kept[..kept.size - 4], kept.replace("1 0090", "1 0091"), "\{]", ""] {
     tab.store(:local, "bests", damaged)
     tab.reload()
     expect tab.count(css(".best")) == 0 and has_three_seals(tab)
+    expect not takes_off_with_a_ghost(tab)
   }
 }
 
@@ -102,4 +108,18 @@ test "two tabs that fly at once keep the better landing, though it comes first" 
   fly(second, flight_b)
   expect reading(first, ".standing") == "New best"
   expect reading(second, ".standing") == "Your best: {result_a}"
+}
+
+test "when storage is full, the old best and its seals stay saved, and the player is told"
+    with test_tabs {
+  set_time_limit(120s)
+  tab = open_with_best(flight_e)
+  store_seals(tab, [(1, 2)])
+  tab.set_storage_full(true)
+  fly(tab, flight_a)
+  expect tab.screen().contains("Your changes couldn't be saved on this device.")
+  tab.reload()
+  expect reading(tab, ".best") == "Your best: {result_e}"
+  tab.click("Skies")
+  expect tab.is_visible("First Feathers, 2 of 3 seals")
 }
