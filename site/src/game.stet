@@ -62,7 +62,7 @@ pub var lag = 0.0
 var grips = Set<Grip>()
 
 pub live is_pulling = match @pilot {
-  :player => @grips.size > 0
+  :player | :taker => @grips.size > 0
   :weaver => @attempt.course.pulls.get(@attempt.flight.ticks()) == true
   :recording => @challenge?.is_pulled_after(@attempt.flight) == true
 }

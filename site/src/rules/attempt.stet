@@ -30,8 +30,14 @@ pub table Seal | title: Str {
   thrift       | "Keep as much as the weaver"
 }
 
-// A `recording` is a flight that was kept or sent, being flown again.
-pub type Pilot = player | weaver | recording
+// A `recording` is a flight that was kept or sent, being flown again. A `taker` is the player, in a
+// flight that they began by watching.
+pub type Pilot = player | weaver | recording | taker
+
+pub table Pilot.is_watched(self) -> Bool {
+  :weaver or :recording => true
+  :player or :taker     => false
+}
 
 pub type Attempt {
   pub readonly pilot: Pilot,
@@ -47,8 +53,12 @@ pub type Attempt {
   claim @flight == flown(@course.land, @course.knots, @pulls)
   claim @flight.is_over(@course.land)
   claim can_be_flown(@course.land, @course.knots, @pulls)
-  // Nobody takes over a flight that someone else began.
-  claim every method { @course == old @course and @pilot == old @pilot }
+  claim every method { @course == old @course }
+  // Only a watched flight changes hands, so the thread is never taken from the player, and a flight
+  // that someone else began never passes for the player's own.
+  claim every method {
+    @pilot == old @pilot or ((old @pilot).is_watched() and @pilot == :taker)
+  }
   // Whoever pulls just as the weaver did lands.
   claim if @pulls == @course.pulls { @flight.ending == Ending.landed }
   // The lanterns hang on her route, and each is lit just if this flight has passed near it.
@@ -77,7 +87,7 @@ fn hang_lanterns(course: Course) -> List<Lantern> {
 }
 
 pub fn Attempt.step(edit self, is_pulling: Bool) {
-  claim @pulls == old @pulls + [is_pulling]
+  claim @pulls == old @pulls + [is_pulling] and @pilot == old @pilot
 
   @flight.step(@course.land, is_pulling)
   prove @flight == (old @flight).stepped(@course.land, is_pulling)
@@ -87,6 +97,19 @@ pub fn Attempt.step(edit self, is_pulling: Bool) {
       lantern.lit_at = @flight.ticks()
     }
   }
+}
+
+// Hands a watched flight to the player. Returns false if it's theirs already, or is over.
+pub fn Attempt.take_the_thread(edit self) -> Bool {
+  claim result == (old @pilot is :weaver | :recording and old @flight.ending is none)
+  claim @pilot == (if result { Pilot.taker } else { old @pilot })
+
+  // Nothing changes but who's flying.
+  claim identical(self, Attempt { ..old self, pilot: @pilot })
+
+  if not @pilot.is_watched() or @flight.ending is not none { return false }
+  @pilot = :taker
+  true
 }
 
 pub fn Attempt.lanterns_lit(self) -> Int { @lanterns.count(lantern => lantern.lit_at is not none) }

@@ -1,5 +1,5 @@
 import ./course { weave }
-import ./samples { attempted }
+import ./samples { attempted, by_turns }
 import ./skies { SkyNumber }
 
 test "flying as the weaver did earns all three seals" (number: SkyNumber) {
@@ -46,4 +46,34 @@ test "the lanterns divide the way to the garden into nine even stretches" (numbe
   for stop in 1..stops.size {
     expect (stops[stop] - stops[stop - 1] - garden / 9).abs() <= 8 * span
   }
+}
+
+// Her flight in the first sky, after this many ticks.
+fn watched_for(ticks: Int) -> Attempt {
+  var attempt = Attempt(Frozen.of(weave(1)), :weaver)
+  for tick in 0..ticks { attempt.step(attempt.course.pulls[tick]) }
+  attempt
+}
+
+test "a flight that's taken over goes on as one with the same pulls from take-off" (
+  taken_after: u16,
+  turns: List<u8>,
+) {
+  hers = weave(1).pulls
+  ticks = Int(taken_after) % weave(1).weavers_flight.ticks()
+  pulls = hers[..ticks] + by_turns(turns.map(turn => Int(turn)))
+  var taken = watched_for(ticks)
+  expect taken.take_the_thread()
+  while taken.flight.ending is none { taken.step(pulls.get(taken.flight.ticks()) == true) }
+  own = attempted(1, pulls)
+  expect taken.flight == own.flight and taken.lanterns == own.lanterns and taken.pilot == :taker
+}
+
+test "the thread can be taken until the watched flight touches down, and only once" {
+  last = weave(1).weavers_flight.ticks()
+  var airborne = watched_for(each(0, last - 1)), down = watched_for(last)
+  var own = Attempt(down.course, :player)
+  expect airborne.take_the_thread() and not airborne.take_the_thread()
+  expect not down.take_the_thread() and down.pilot == :weaver
+  expect not own.take_the_thread() and own.pilot == :player
 }
