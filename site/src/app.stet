@@ -68,7 +68,7 @@ view Tool(does: Action, label: Str, icon: icons.Drawing, ...button) {
 
 // In the air, Space always pulls. Otherwise it's left to any button that has the focus.
 fn is_for_the_thread(event: KeyEvent) -> Bool {
-  is_in_the_air = game.pilot == :player and game.phase is :flying | :down
+  is_in_the_air = not game.pilot.is_watched() and game.phase is :flying | :down
   event.key == " " and (is_in_the_air or document.active_element?.tag_name != "BUTTON")
 }
 

@@ -4,12 +4,13 @@ import widgets/shortcuts
 import ./game
 import ./sound
 
-pub type Action = pause | start_over | skies | ghost | mute | help
+pub type Action = pause | start_over | take_the_thread | skies | ghost | mute | help
 pub type Dialog = atlas | help
 
 pub const commands: List<shortcuts.Command<Action>> = [
   shortcuts.Command { id: Action.pause, label: "Pause, or fly on", keys: "p" },
   shortcuts.Command { id: Action.start_over, label: "Start over", keys: "r" },
+  shortcuts.Command { id: Action.take_the_thread, label: "Take the thread", keys: "t" },
   shortcuts.Command { id: Action.skies, label: "Choose a sky", keys: "s" },
   shortcuts.Command { id: Action.ghost, label: "Hide or show the ghost", keys: "g" },
   shortcuts.Command { id: Action.mute, label: "Mute or unmute", keys: "m" },
@@ -30,6 +31,7 @@ pub fn run(chosen: Action) {
       game.start_over()
       Window.focus("fly")
     }
+    :take_the_thread => if game.take_the_thread() { Window.focus("fly") }
     :skies => open(:atlas)
     :ghost => game.toggle_ghost()
     :mute => sound.toggle()

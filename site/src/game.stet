@@ -104,6 +104,14 @@ fn watch(watched: Pilot) {
   fly_on()
 }
 
+// Pauses the flight that's being watched, and makes it the player's. Returns false if there's none
+// in the air.
+pub fn take_the_thread() -> Bool {
+  if not @attempt.take_the_thread() { return false }
+  pause()
+  true
+}
+
 pub fn fly_on() {
   sound.wake()
   if @phase == :ready and @pilot == :player { call_ghost() }
@@ -144,7 +152,7 @@ fn follow_buttons(grip: Grip, changed: Int, held: Int) {
 
   // Whatever the other buttons do, the thread is held from the main one's press until its release.
   claim if held % 2 == 0 { not @grips.has(grip) }
-  claim if is_pressed and old @phase == :flying and @pilot == :player { @grips.has(grip) }
+  claim if is_pressed and old @phase == :flying and @pilot is :player | :taker { @grips.has(grip) }
   claim if held % 2 == 1 and not is_pressed { @grips == old @grips }
 
   // Nothing else pulls or takes off, and a key or finger that's pulling goes on doing so.
@@ -168,7 +176,7 @@ pub fn press_key(event: KeyEvent) {
 fn press(grip: Grip) {
   match @phase {
     :ready | :paused => fly_on()
-    :flying if @pilot == :player => {
+    :flying if not @pilot.is_watched() => {
       @grips.add(grip)
       @was_tapped = true
     }
@@ -222,7 +230,7 @@ fn tick() {
 
 fn step_flights() {
   // The player's flight follows from the player's own presses, whatever ghost there is.
-  claim if old @attempt.pilot == :player {
+  claim if old @attempt.pilot is :player | :taker {
     @attempt.flight == (old @attempt.flight).stepped(
       old @attempt.course.land,
       old @grips.size > 0 or old @was_tapped,
@@ -246,7 +254,7 @@ task report_after_a_moment {
   run while @phase == :down
 
   await sleep(1s)
-  if @pilot == :player { @phase = :reported } else { start_over() }
+  if @pilot.is_watched() { start_over() } else { @phase = :reported }
 }
 
 // A key that's let go in another window is never reported, and nobody is watching the carpet.

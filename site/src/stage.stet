@@ -1,5 +1,6 @@
 // The sky, and what's laid over it.
 import browser
+import ./controls
 import ./game
 import ./motion
 import ./paint/map
@@ -36,7 +37,7 @@ pub view Stage() {
     match game.phase {
       :ready => <Briefing/>
       :paused => <Paused/>
-      :flying | :down => if game.pilot != :player { <Watching/> }
+      :flying | :down => if game.pilot.is_watched() { <Watching/> }
       :reported => {}
     }
   </section>
@@ -107,6 +108,11 @@ view Watching() {
     } else {
       <p>"This is the flight that you've been challenged to beat."</p>
     }
-    <button on.click={game.start_over()}>"Let me try"</button>
+    <div class="choices">
+      <button on.click={game.start_over()}>"Let me try"</button>
+      <button disabled={game.phase == :down} on.click={controls.run(:take_the_thread)}>
+        "Take the thread"
+      </button>
+    </div>
   </div>
 }

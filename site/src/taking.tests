@@ -1,0 +1,117 @@
+import test_tabs { BrowserTab, css, wait }
+import ./paint/dyes { dye_of }
+import ./playing { has_ghost, map_color, open_game, pull_for, reading, wait_for_report }
+import ./rules/course { weave }
+
+with test_tabs
+
+// The ticks are whole frames.
+fn watch(tab: BrowserTab, ticks: Int, whom: Str = "the weaver") {
+  tab.click("Watch {whom}")
+  wait(200ms * (ticks / 12))
+}
+
+fn glide_to_the_end(tab: BrowserTab) {
+  tab.click("Fly on")
+  wait_for_report(tab)
+}
+
+// How it ended, how long it took, how far it got, the lanterns and the scrap.
+fn outcome(tab: BrowserTab) -> Text {
+  [way, lit, _] = tab.texts(css(".seals small")) else panic("there are three seals")
+  time = "{reading(tab, ".summary").cut_text(" in the air").0}"
+  "{reading(tab, ".report h2")}, {time}, {way}, {lit}, {reading(tab, ".scrap-size")}"
+}
+
+test "the flight pauses where the thread is taken, and its report runs from take-off" {
+  set_time_limit(120s)
+  tab = open_game()
+  watch(tab, 480)
+  tab.click("Take the thread")
+  wait(6s)
+  expect reading(tab, "h2, .left") == "Paused | 20 of 24 rows" and tab.is_focused("Fly on")
+  glide_to_the_end(tab)
+  expect outcome(tab)
+    == "Stopped by a cliff, 13.6 seconds, 69% of the way, 5 of 8 lit, 20 of 24 rows"
+  expect reading(tab, ".spent") == "4 rows of birds" and not has_ghost(tab)
+
+  // The map has the birds that she spent, long before the thread was taken.
+  point = weave(1).weavers_flight.route[160]
+  expect map_color(tab, F64(point.x) / 1000.0, F64(point.y) / 1000.0) == dye_of(:bird).thread
+  tab.click("Fly again")
+  expect tab.is_visible("Take off") and reading(tab, ".left") == "24 of 24 rows"
+}
+
+test "T works while the watched flight is paused, and then the player's presses pull" {
+  set_time_limit(120s)
+  tab = open_game()
+  watch(tab, 600)
+  tab.press("p")
+  tab.focus("Mute")
+  tab.press("t")
+  expect tab.is_focused("Fly on")
+  tab.click("Fly on")
+
+  // As in any flight of the player's, Space pulls though a button has the focus.
+  tab.focus("Mute")
+  pull_for(tab, 400ms)
+  wait_for_report(tab)
+  expect outcome(tab)
+    == "Down in the sand, 13.9 seconds, 71% of the way, 6 of 8 lit, 18.8 of 24 rows"
+}
+
+test "her shelter carries over, and gets the carpet through the rain" {
+  set_time_limit(120s)
+  tab = open_game(address: "/?sky=3")
+  watch(tab, 312)
+  tab.press("t")
+  glide_to_the_end(tab)
+  expect outcome(tab).starts_with("Stopped by a cliff, 8.3 seconds")
+  expect reading(tab, ".scrap-size") == "27.4 of 32 rows"
+}
+
+test "a press that began while the flight was watched doesn't pull once it's taken" {
+  tab = open_game()
+  watch(tab, 12)
+  tab.finger_down(css(".pull"), 20.0, 10.0)
+  tab.key_down("space")
+  tab.press("t")
+  tab.key_repeat("space")
+  expect tab.is_visible("Paused")
+  tab.press("p")
+  tab.key_repeat("space")
+  wait(1s)
+  expect not tab.is_visible("Paused") and reading(tab, ".left") == "24 of 24 rows"
+}
+
+test "T does nothing at the briefing, or in a flight that's already the player's" {
+  tab = open_game()
+  briefing = tab.screen()
+  tab.press("t")
+  expect tab.screen() == briefing
+  if each(true, false) {
+    tab.click("Take off")
+  } else {
+    watch(tab, 12)
+    tab.press("t")
+    tab.click("Fly on")
+  }
+
+  tab.key_down("space")
+  wait(400ms)
+  tab.press("t")
+  wait(600ms)
+  expect tab.count(css(".notice")) == 0 and reading(tab, ".left") == "21 of 24 rows"
+}
+
+test "once the weaver has touched down T does nothing, and the briefing comes back" {
+  set_time_limit(120s)
+  tab = open_game()
+  watch(tab, weave(1).weavers_flight.ticks() - 1)
+  expect not tab.is_disabled("Take the thread")
+  wait(200ms)
+  tab.press("t")
+  expect tab.is_disabled("Take the thread") and not tab.is_visible("Paused")
+  wait(1200ms)
+  expect tab.is_visible("Take off") and tab.stored_keys(:local).is_empty()
+}
