@@ -66,10 +66,13 @@ view Tool(does: Action, label: Str, icon: icons.Drawing, ...button) {
   </button>
 }
 
-// In the air, Space always pulls. Otherwise it's left to any button that has the focus.
+// In the air, Space always pulls. Otherwise it's left to any button that has the focus. But a button
+// waits for the key to come up, and a flight that was taken over resumes even if it's kept held.
 fn is_for_the_thread(event: KeyEvent) -> Bool {
   is_in_the_air = not game.pilot.is_watched() and game.phase is :flying | :down
-  event.key == " " and (is_in_the_air or document.active_element?.tag_name != "BUTTON")
+  focused = document.active_element
+  is_resuming = game.pilot == :taker and focused?.id == "fly"
+  event.key == " " and (is_in_the_air or is_resuming or focused?.tag_name != "BUTTON")
 }
 
 fn press_key(event: KeyEvent) {

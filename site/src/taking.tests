@@ -42,6 +42,30 @@ test "the flight pauses where the thread is taken, and its report runs from take
   expect tab.is_visible("Take off") and reading(tab, ".left") == "24 of 24 rows"
 }
 
+test "her pull stops, and Space resumes without pulling though it's kept held" {
+  set_time_limit(120s)
+  tab = open_game()
+  watch(tab, 156)
+  expect tab.count(css(".pull.held")) == 1
+  tab.press("t")
+  expect tab.count(css(".pull.held")) == 0 and tab.is_focused("Fly on")
+  tab.key_down("space")
+  tab.key_repeat("space")
+  wait_for_report(tab)
+  tab.key_up("space")
+  expect outcome(tab).starts_with("Stopped by a cliff, 4.0 seconds")
+  expect reading(tab, ".scrap-size") == "22.8 of 24 rows"
+}
+
+test "while the taken flight is paused, Space is left to any other button that has the focus" {
+  tab = open_game()
+  watch(tab, 12)
+  tab.press("t")
+  tab.focus("Mute")
+  tab.press("space")
+  expect tab.is_visible("Unmute") and tab.is_visible("Paused")
+}
+
 test "T works while the watched flight is paused, and then the player's presses pull" {
   set_time_limit(120s)
   tab = open_game()
