@@ -6,7 +6,7 @@ import ./bests { Standing }
 import ./logbook
 import ./rules/attempt { Attempt, Pilot }
 import ./rules/course { weave }
-import ./rules/ghost { Ghost }
+import ./rules/ghost { Ghost, ghost_after }
 import ./rules/glider { ticks_per_second }
 import ./rules/landing { Landing, landing_from, landing_of }
 import ./rules/skies { SkyNumber, sky_of }
@@ -49,7 +49,7 @@ live rival = if @challenge is none { @best } else { @challenge }
 // It's none until the player has landed this attempt.
 pub var standing: Standing? = none
 
-// It's chosen as the player takes off, so the report still has it after a new best.
+// It's chosen as the player gets the thread, so the report still has it after a new best.
 var ghost: Ghost? = none
 
 live ghost_hidden = storage.slot("ghost_hidden", false)
@@ -109,6 +109,7 @@ fn watch(watched: Pilot) {
 pub fn take_the_thread() -> Bool {
   if not @attempt.take_the_thread() { return false }
   pause()
+  call_ghost()
   true
 }
 
@@ -119,12 +120,15 @@ pub fn fly_on() {
 }
 
 fn call_ghost() {
-  // Whatever was sent or saved, it's a landing on the course that's about to be flown.
+  // Whatever was sent or saved, it's a landing on the course that's being flown. It's as far along
+  // as if it had taken off with this attempt.
   claim if @ghost is some(called) {
-    called.landing.attempt.course == @attempt.course and called.flight.ticks() == 0
+    called.landing.attempt.course == @attempt.course
+      and called.flight.ticks()
+        == min(@attempt.flight.ticks(), called.landing.attempt.flight.ticks())
   }
 
-  @ghost = @rival.map(landing => Ghost(landing))
+  @ghost = @rival.map(landing => ghost_after(landing, @attempt.flight.ticks()))
 }
 
 pub fn toggle_ghost() { @ghost_hidden.set(not @is_ghost_hidden) }

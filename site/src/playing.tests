@@ -100,9 +100,9 @@ pub fn has_ghost(tab: BrowserTab) -> Bool { tab.name_of(css(".sky")).contains("g
 
 // Whether the report draws this flight in the first sky as the ghost's. The line is about two
 // pixels wide, so this looks a little above and below too.
-pub fn shows_ghost_route(tab: BrowserTab, turns: [Int]) -> Bool {
+pub fn shows_ghost_route(tab: BrowserTab, turns: [Int], at: [Int] = [210, 500, 1000]) -> Bool {
   route = landed(by_turns(turns)).attempt.flight.route
-  [210, 500, 1000].all(tick => {
+  at.all(tick => {
     (x, y) = (F64(route[tick].x) / 1000.0, F64(route[tick].y) / 1000.0)
     [y - 2.0, y, y + 2.0].any(height => map_color(tab, x, height) == "#8fbcff")
   })

@@ -1,7 +1,11 @@
-import test_tabs { BrowserTab, css, wait }
+import test_tabs { BrowserTab, TestColor, css, wait }
 import ./paint/dyes { dye_of }
-import ./playing { has_ghost, map_color, open_game, pull_for, reading, wait_for_report }
+import ./playing {
+  challenge_address, has_ghost, map_color, open_game, open_with_best, pull_for, reading, result_d,
+  shows_ghost_route, sky_color, wait_for_report,
+}
 import ./rules/course { weave }
+import ./rules/samples { by_turns, flight_a, flight_b, flight_d, landed }
 
 with test_tabs
 
@@ -138,4 +142,66 @@ test "once the weaver has touched down T does nothing, and the briefing comes ba
   expect tab.is_disabled("Take the thread") and not tab.is_visible("Paused")
   wait(1200ms)
   expect tab.is_visible("Take off") and tab.stored_keys(:local).is_empty()
+}
+
+// Whether hiding the ghost changes the sky at this height, just behind the paused rider. A carpet
+// is drawn there from its own height to some 18 spans above.
+fn is_ghost_seen_at(tab: BrowserTab, height: Int) -> Bool {
+  tab.set_reduced_motion(true)
+  var colors = List<TestColor>()
+  for _ in 0..2 {
+    wait(400ms)
+    colors.push(sky_color(tab, -25, height))
+    tab.press("g")
+  }
+
+  colors[0] != colors[1]
+}
+
+fn fly_on_and_pause(tab: BrowserTab, ticks: Int) {
+  tab.click("Fly on")
+  wait(200ms * (ticks / 12))
+  tab.press("p")
+}
+
+test "a challenge that's taken over goes on as the ghost, and a crash loses to it" {
+  set_time_limit(120s)
+  tab = open_with_best(flight_b)
+  tab.visit(challenge_address(flight_d))
+  wait(400ms)
+  watch(tab, 360, whom: "the challenge")
+  expect not has_ghost(tab)
+  tab.click("Take the thread")
+  expect has_ghost(tab) and reading(tab, ".left") == "19.8 of 24 rows"
+
+  // The ghost is behind the player until tick 780. By tick 816 it has climbed to 370 spans.
+  fly_on_and_pause(tab, 420)
+  expect not is_ghost_seen_at(tab, 352) and not is_ghost_seen_at(tab, 316)
+  fly_on_and_pause(tab, 36)
+  expect is_ghost_seen_at(tab, 372)
+  glide_to_the_end(tab)
+  expect outcome(tab).starts_with("Stopped by a cliff, 13.6 seconds")
+  expect outcome(tab).ends_with("6 of 8 lit, 19.8 of 24 rows")
+  expect reading(tab, ".verdict") == "You lost. The challenge: {result_d}"
+
+  // The player's route covers the ghost's until they part.
+  expect shows_ghost_route(tab, flight_d, at: [900, 1000])
+  expect not shows_ghost_route(tab, flight_b, at: [1000])
+}
+
+test "the best joins in as far along as the flight is, and starts over with the player" {
+  set_time_limit(120s)
+  tab = open_with_best(flight_a)
+  watch(tab, 480)
+  expect not has_ghost(tab)
+  tab.press("t")
+
+  // A was at 302 spans then, and the weaver at 325.
+  expect is_ghost_seen_at(tab, 311) and not is_ghost_seen_at(tab, 292)
+  tab.press("r")
+  tab.click("Take off")
+  expect has_ghost(tab) and reading(tab, ".left") == "24 of 24 rows"
+  wait(3800ms)
+  tab.press("p")
+  expect is_ghost_seen_at(tab, landed(by_turns(flight_a)).attempt.flight.route[227].y / 1000 + 4)
 }

@@ -25,3 +25,14 @@ pub fn Ghost.step(edit self) {
   proof @landing.is_followed_on(@flight, @is_pulling())
   @flight.step(@landing.attempt.course.land, @is_pulling())
 }
+
+// A ghost that joins a flight which is this many ticks old.
+pub fn ghost_after(landing: Landing, ticks: Int) -> Ghost {
+  require ticks >= 0
+  claim result.landing == landing
+  claim result.flight.ticks() == min(ticks, landing.attempt.flight.ticks())
+
+  var ghost = Ghost(landing)
+  for _ in 0..ticks { ghost.step() }
+  ghost
+}

@@ -22,3 +22,10 @@ test "a ghost holds the thread steadily through a long pull" {
 
   expect pulls == by_turns(flight_a + [60])
 }
+
+test "a ghost that joins late is as far along as its landing was, or has landed" {
+  landing = landed(by_turns(flight_a))
+  route = landing.attempt.flight.route
+  ticks = each(0, 1, 182, 480, route.size, route.size + 100)
+  expect ghost_after(landing, ticks).flight.route == route[..min(ticks, route.size)]
+}
