@@ -35,6 +35,9 @@ pub view Report(ending: Ending) {
         </p>
       }
       if game.standing is some(standing) { <p class="standing">{words.standing(standing)}</p> }
+      if game.pilot == :taker and ending == :landed {
+        <p class="standing">{words.not_kept(game.best?.score())}</p>
+      }
     </hgroup>
     <Seals attempt={game.attempt}/>
     <div class="figures"><Scrap/><Route/></div>

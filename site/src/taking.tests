@@ -1,11 +1,11 @@
 import test_tabs { BrowserTab, TestColor, css, wait }
 import ./paint/dyes { dye_of }
 import ./playing {
-  challenge_address, has_ghost, map_color, open_game, open_with_best, pull_for, reading, result_d,
-  shows_ghost_route, sky_color, wait_for_report,
+  challenge_address, code_of, fly_again, has_ghost, map_color, open_game, open_with_best, pull_for,
+  reading, result_d, result_e, shows_ghost_route, sky_color, wait_for_report,
 }
 import ./rules/course { weave }
-import ./rules/samples { by_turns, flight_a, flight_b, flight_d, landed }
+import ./rules/samples { by_turns, flight_a, flight_b, flight_d, flight_e, landed }
 
 with test_tabs
 
@@ -204,4 +204,45 @@ test "the best joins in as far along as the flight is, and starts over with the 
   wait(3800ms)
   tab.press("p")
   expect is_ghost_seen_at(tab, landed(by_turns(flight_a)).attempt.flight.route[227].y / 1000 + 4)
+}
+
+test "taking the thread as the weaver glides in saves no seals and no best" {
+  set_time_limit(120s)
+  tab = open_game()
+  watch(tab, 1200)
+  tab.press("t")
+  glide_to_the_end(tab)
+  expect reading(tab, ".report h2") == "Safely down in the garden"
+    and tab.count(css(".earned")) == 3
+  expect reading(tab, ".standing") == "You took the thread, so this isn't saved."
+  expect tab.stored_keys(:local).is_empty()
+
+  // The next flight is the player's own again.
+  fly_again(tab, flight_e)
+  expect reading(tab, ".standing") == "New best"
+  tab.press("s")
+  expect tab.is_visible("First Feathers, 2 of 3 seals")
+}
+
+test "a taken landing gets a verdict and a link, but doesn't replace a worse best" {
+  set_time_limit(120s)
+  tab = open_with_best(flight_e)
+  tab.visit(challenge_address(flight_d))
+  wait(400ms)
+  watch(tab, 360, whom: "the challenge")
+  tab.press("t")
+  tab.click("Fly on")
+
+  // This is the rest of D.
+  wait(7s)
+  pull_for(tab, 1800ms)
+  wait_for_report(tab)
+  expect reading(tab, ".summary").starts_with(result_d)
+    and reading(tab, ".verdict b") == "You tied."
+  expect reading(tab, ".standing")
+    == "You took the thread, so this isn't saved. Your best: {result_e}"
+  expect tab.stored_keys(:local) == ["bests"]
+    and tab.stored(:local, "bests") == "1 {code_of(flight_e)}"
+  tab.click("Challenge a friend")
+  expect tab.value("Challenge link").ends_with(challenge_address(flight_d))
 }

@@ -58,6 +58,12 @@ pub table standing(place: Standing) -> Text {
   :behind(best) => your_best(best)
 }
 
+// This takes the place of a standing, for a landing whose thread was taken partway.
+pub fn not_kept(best: Score?) -> Text {
+  notice = "You took the thread, so this isn't saved."
+  if best is some(score) { "{notice} {your_best(score)}" } else { notice }
+}
+
 pub fn challenge(score: Score) -> Text { "The challenge: {result_of(score)}" }
 
 pub table verdict(outcome: Verdict) -> Str {
