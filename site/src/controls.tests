@@ -44,11 +44,12 @@ test "reading the instructions pauses the flight" {
   expect tab.is_focused("Fly on")
 }
 
-test "the instructions explain the ghost, challenges and the list of skies" {
+test "the instructions explain taking the thread, the ghost, challenges and the list of skies" {
   tab = open_game()
   tab.press("h")
-  expect reading(tab, ".help p b") == "Race your best. | Challenge a friend. | Collect the skies."
-  expect tab.is_visible("Hide or show the ghost")
+  expect reading(tab, ".help p b")
+    == "Practice the hard part. | Race your best. | Challenge a friend. | Collect the skies."
+  expect tab.is_visible("Hide or show the ghost") and tab.is_visible("Take the thread")
 }
 
 test "the report waits for a dialog that was opened just after the crash, and hears shortcuts" {

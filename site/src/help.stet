@@ -36,6 +36,12 @@ pub view Help(on.close) {
       "Land in the garden, light them all, and keep as much carpet as she did to earn three seals."
     </p>
     <p>
+      <b>"Practice the hard part."</b>
+      "While you watch the weaver or a challenge, “Take the thread” or " <kbd>"T"</kbd>
+      " pauses the flight and hands it to you, just as it is. "
+      "Only a flight that's yours from take-off saves its seals, or becomes your best."
+    </p>
+    <p>
       <b>"Race your best."</b>
       "Your best landing in each sky is kept: most seals, then most carpet, then least time. "
       "It flies beside you as a see-through ghost, which can't touch you or light a lantern. "

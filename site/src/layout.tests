@@ -72,7 +72,17 @@ test "the longest briefing, with a best and a challenge, leaves the gold button 
 test "a landing's report shows its results and its link, with nothing hidden by the buttons" {
   set_time_limit(120s)
   tab = open_phone(challenge_address(flight_d), "1 {code_of(flight_a)}")
-  fly(tab, flight_b)
+  if each(true, false) {
+    fly(tab, flight_b)
+  } else {
+    // A taken landing has the longest report.
+    tab.click("Watch the weaver")
+    wait(20s)
+    tab.tap("Take the thread")
+    tab.click("Fly on")
+    wait_for_report(tab)
+  }
+
   for (width, height) in small_screens {
     tab.resize(width, height)
 
@@ -85,6 +95,20 @@ test "a landing's report shows its results and its link, with nothing hidden by 
     expect not tab.bounding_box(css("dialog hgroup"))
       .overlaps(tab.bounding_box(css("dialog footer")))
     expect not tab.overflows_horizontally(css("dialog"))
+  }
+}
+
+test "a watched flight's two buttons are side by side in sight, in a banner of one row" {
+  set_time_limit(120s)
+  tab = open_phone(challenge_address(flight_d), "")
+  tab.click(each("Watch the weaver", "Watch the challenge"))
+  for (width, height) in small_screens {
+    tab.resize(width, height)
+    wait(400ms)
+    [first, second] = tab.bounding_boxes(css(".notice button")) else panic("there are two buttons")
+    expect is_in_sight(tab, ".notice, .notice button", width, height) and first.y == second.y
+    expect not tab.overflows_horizontally(css(".notice"))
+    expect tab.bounding_box(css(".notice")).height < 1.5 * first.height
   }
 }
 

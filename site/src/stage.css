@@ -34,6 +34,8 @@
 .banner button { margin: 0 }
 
 .choices { display: flex; flex-wrap: wrap; grid-column: 1 / -1; column-gap: inherit }
+.banner .choices { grid-column: auto; flex-wrap: nowrap; column-gap: 0.3rem; white-space: nowrap }
+.banner .choices button { padding-inline: 0.75rem }
 .best { color: var(--gold) }
 .challenge { color: var(--ghost) }
 small { color: var(--faded) }
@@ -55,6 +57,16 @@ small { color: var(--faded) }
 @media (max-height: 480px) {
   .notice { justify-self: end; row-gap: 0.1rem; padding: 0.5rem 1rem; font-size: 0.85rem }
   h2 { font-size: 1.2rem }
+}
+
+/* A watched flight's banner is set tighter, since a second row of it would hide the rider. */
+@media (max-width: 640px) {
+  .banner:has(.choices) { column-gap: 0.4rem; padding: 0.3rem 0.3rem 0.3rem 0.6rem; font-size: 0.75rem; line-height: 1.2 }
+  .banner .choices button { width: 4.2rem; padding: 0 0.3rem; line-height: inherit; white-space: normal }
+}
+
+@media (max-height: 480px) {
+  .banner:has(.choices) { max-width: min(32rem, 72%) }
 }
 
 /* To make room for results, the briefing is set tighter, and loses the hint that the gold button repeats. */
