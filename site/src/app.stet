@@ -66,8 +66,8 @@ view Tool(does: Action, label: Str, icon: icons.Drawing, ...button) {
   </button>
 }
 
-// In the air, Space always pulls. Otherwise it's left to any button that has the focus. But a button
-// waits for the key to come up, and a flight that was taken over resumes even if it's kept held.
+// In the air, Space always pulls. It resumes a taken flight at once, where "Fly on" would wait for
+// it to come up. Otherwise it's left to any button that has the focus.
 fn is_for_the_thread(event: KeyEvent) -> Bool {
   is_in_the_air = not game.pilot.is_watched() and game.phase is :flying | :down
   focused = document.active_element

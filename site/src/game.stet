@@ -107,6 +107,26 @@ fn watch(watched: Pilot) {
 // Pauses the flight that's being watched, and makes it the player's. Returns false if there's none
 // in the air.
 pub fn take_the_thread() -> Bool {
+  claim result
+    == (old @attempt.pilot is :weaver | :recording and old @attempt.flight.ending is none)
+
+  // The carpet is just as it was, and waits with nothing pulling it.
+  claim @attempt.flight == old @attempt.flight and @attempt.lanterns == old @attempt.lanterns
+  claim if result {
+    @attempt.pilot == :taker and @grips.size == 0 and not @was_tapped
+  }
+
+  claim if result and old @phase is :flying | :paused { @phase == :paused }
+
+  // Otherwise nothing changes, not even a pull that the player is making.
+  claim if not result {
+    @attempt == old @attempt
+      and @phase == old @phase
+      and @ghost == old @ghost
+      and @grips == old @grips
+      and @was_tapped == old @was_tapped
+  }
+
   if not @attempt.take_the_thread() { return false }
   pause()
   call_ghost()
