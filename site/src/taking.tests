@@ -2,7 +2,7 @@ import test_tabs { BrowserTab, TestColor, css, wait }
 import ./paint/dyes { dye_of }
 import ./playing {
   challenge_address, code_of, fly_again, has_ghost, map_color, open_game, open_with_best, pull_for,
-  reading, result_d, result_e, shows_ghost_route, sky_color, wait_for_report,
+  reading, result_a, result_d, result_e, shows_ghost_route, sky_color, wait_for_report,
 }
 import ./rules/course { weave }
 import ./rules/samples { by_turns, flight_a, flight_b, flight_d, flight_e, landed }
@@ -26,6 +26,8 @@ fn outcome(tab: BrowserTab) -> Text {
   time = "{reading(tab, ".summary").cut_text(" in the air").0}"
   "{reading(tab, ".report h2")}, {time}, {way}, {lit}, {reading(tab, ".scrap-size")}"
 }
+
+fn buttons(tab: BrowserTab) -> Text { reading(tab, ".report button") }
 
 test "the flight pauses where the thread is taken, and its report runs from take-off" {
   set_time_limit(120s)
@@ -216,6 +218,7 @@ test "taking the thread as the weaver glides in saves no seals and no best" {
     and tab.count(css(".earned")) == 3
   expect reading(tab, ".standing") == "You took the thread, so this isn't saved."
   expect tab.stored_keys(:local).is_empty()
+  expect tab.count(css(".verdict")) == 0 and buttons(tab) == "Fly again | Next sky"
 
   // The next flight is the player's own again.
   fly_again(tab, flight_e)
@@ -224,7 +227,7 @@ test "taking the thread as the weaver glides in saves no seals and no best" {
   expect tab.is_visible("First Feathers, 2 of 3 seals")
 }
 
-test "a taken landing gets a verdict and a link, but doesn't replace a worse best" {
+test "a taken landing doesn't tie with an equal challenge, or replace a worse best" {
   set_time_limit(120s)
   tab = open_with_best(flight_e)
   tab.visit(challenge_address(flight_d))
@@ -238,11 +241,43 @@ test "a taken landing gets a verdict and a link, but doesn't replace a worse bes
   pull_for(tab, 1800ms)
   wait_for_report(tab)
   expect reading(tab, ".summary").starts_with(result_d)
-    and reading(tab, ".verdict b") == "You tied."
+    and reading(tab, ".verdict b") == "Practice doesn't count."
   expect reading(tab, ".standing")
     == "You took the thread, so this isn't saved. Your best: {result_e}"
   expect tab.stored_keys(:local) == ["bests"]
     and tab.stored(:local, "bests") == "1 {code_of(flight_e)}"
-  tab.click("Challenge a friend")
-  expect tab.value("Challenge link").ends_with(challenge_address(flight_d))
+  expect buttons(tab) == "Fly again | Next sky"
+}
+
+test "the weaver's landing doesn't win a challenge for whoever takes it, but their own does" {
+  set_time_limit(120s)
+  tab = open_game(address: challenge_address(flight_d))
+  watch(tab, 1200)
+  tab.press("t")
+  glide_to_the_end(tab)
+  expect reading(tab, ".summary").starts_with("3 seals, 16 rows left, 22.22 seconds.")
+  expect reading(tab, ".verdict") == "Practice doesn't count. The challenge: {result_d}"
+  expect reading(tab, ".standing") == "You took the thread, so this isn't saved."
+  expect buttons(tab) == "Fly again | Next sky"
+
+  fly_again(tab, flight_a)
+  expect reading(tab, ".verdict b, .standing") == "You won! | New best"
+  expect buttons(tab) == "Challenge a friend | Fly again | Next sky"
+}
+
+test "a challenge that's taken as it glides in is practice, whether it ends the same or worse" {
+  set_time_limit(120s)
+  (challenge, challenges_result, pull, result) = each(
+    (flight_d, result_d, 0ms, result_d),
+    (flight_a, result_a, 200ms, "2 seals, 15.6 rows left, 22.27 seconds"),
+  )
+  tab = open_game(address: challenge_address(challenge))
+  watch(tab, 1200, whom: "the challenge")
+  tab.press("t")
+  tab.click("Fly on")
+  if pull > 0ms { pull_for(tab, pull) }
+  wait_for_report(tab)
+  expect reading(tab, ".summary").starts_with(result)
+  expect reading(tab, ".verdict") == "Practice doesn't count. The challenge: {challenges_result}"
+  expect buttons(tab) == "Fly again | Next sky"
 }
