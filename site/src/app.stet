@@ -9,6 +9,7 @@ import ./help { Help }
 import ./logbook
 import ./loom { Loom }
 import ./report { Report }
+import ./rules/landing { Landing }
 import ./sound
 import ./stage { Stage }
 
@@ -23,6 +24,11 @@ claim before logbook.record(sky, seals) {
 claim before bests.offer(landing) {
   game.attempt.pilot == :player and landing.attempt == game.attempt
 }
+
+// A friend is only ever sent a flight that was the player's from take-off. Apart from a best, no
+// other flight is even written down.
+claim before game.link_to(landing) { landing.attempt.pilot == :player }
+claim never uses Landing.code except [game.link_to, bests.offer]
 
 view Page() {
   <main class="dark" on.keydown={press_key(event)} on.keyup={release_key(event)}>

@@ -147,6 +147,8 @@ pub type Verdict = won | tied | lost
 
 // How an attempt that's over did against a challenge.
 pub fn verdict(attempt: Attempt, challenge: Landing) -> Verdict {
+  // Nobody wins or ties with a flight that someone else began.
+  claim if result is :won | :tied { attempt.pilot == :player }
   claim match landing_of(attempt) {
     some(landing) => (result == :won) == landing.score().beats(challenge.score())
       and (result == :lost) == challenge.score().beats(landing.score())
