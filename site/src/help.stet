@@ -39,7 +39,8 @@ pub view Help(on.close) {
       <b>"Practice the hard part."</b>
       "While you watch the weaver or a challenge, “Take the thread” or " <kbd>"T"</kbd>
       " pauses the flight and hands it to you, just as it is. "
-      "Only a flight that's yours from take-off saves its seals, or becomes your best."
+      "Only a flight that's yours from take-off saves its seals, becomes your best, "
+      "counts in a challenge or can be sent as one."
     </p>
     <p>
       <b>"Race your best."</b>
@@ -49,7 +50,7 @@ pub view Help(on.close) {
     </p>
     <p>
       <b>"Challenge a friend."</b>
-      "A landing's report gives you a link to that flight. "
+      "The report of your own landing gives you a link to that flight. "
       "Whoever opens it can watch it, and races it as their ghost until they choose a sky. "
       "The better landing wins, and a crash loses."
     </p>

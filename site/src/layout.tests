@@ -72,10 +72,11 @@ test "the longest briefing, with a best and a challenge, leaves the gold button 
 test "a landing's report shows its results and its link, with nothing hidden by the buttons" {
   set_time_limit(120s)
   tab = open_phone(challenge_address(flight_d), "1 {code_of(flight_a)}")
-  if each(true, false) {
+  is_own = each(true, false)
+  if is_own {
     fly(tab, flight_b)
   } else {
-    // A taken landing has the longest report.
+    // A taken landing has the longest heading.
     tab.click("Watch the weaver")
     wait(20s)
     tab.tap("Take the thread")
@@ -89,7 +90,7 @@ test "a landing's report shows its results and its link, with nothing hidden by 
     // The report opens afresh when the help is closed.
     tab.press("h")
     tab.press("escape")
-    tab.click("Challenge a friend")
+    if is_own { tab.click("Challenge a friend") }
     wait(400ms)
     expect is_in_sight(tab, "dialog, dialog hgroup, dialog footer button, #link", width, height)
     expect not tab.bounding_box(css("dialog hgroup"))

@@ -10,7 +10,7 @@ import ./paint/pen { fresh_sheet }
 import ./paint/rug
 import ./rules/attempt { Attempt, Seal }
 import ./rules/carpet { Motif }
-import ./rules/landing { Landing, landing_of, verdict }
+import ./rules/landing { OwnLanding, landing_of, verdict }
 import ./rules/landscape { Ending }
 import ./rules/skies { sky_count }
 import ./words
@@ -43,7 +43,7 @@ pub view Report(ending: Ending) {
     <div class="figures"><Scrap/><Route/></div>
     <footer>
       if landing_of(game.attempt) is some(landing) {
-        <Invite landing={landing}/>
+        if OwnLanding.of(landing) is some(own) { <Invite landing={own}/> }
         <button on.click={game.start_over()}>"Fly again"</button>
         <button class="primary" autofocus on.click={game.choose(game.number % sky_count + 1)}>
           "Next sky"
@@ -57,7 +57,7 @@ pub view Report(ending: Ending) {
 }
 
 // The link is shown as well as copied, since a browser may refuse to copy it.
-view Invite(landing: Landing) {
+view Invite(landing: OwnLanding) {
   var link: Text? = none
   var status = ""
 

@@ -67,9 +67,10 @@ pub fn not_kept(best: Score?) -> Text {
 pub fn challenge(score: Score) -> Text { "The challenge: {result_of(score)}" }
 
 pub table verdict(outcome: Verdict) -> Str {
-  :won  => "You won!"
-  :tied => "You tied."
-  :lost => "You lost."
+  :won      => "You won!"
+  :tied     => "You tied."
+  :lost     => "You lost."
+  :practice => "Practice doesn't count."
 }
 
 pub fn summary(attempt: Attempt) -> Text {

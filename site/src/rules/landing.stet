@@ -19,6 +19,9 @@ pub fn landing_of(attempt: Attempt) -> Landing? {
   Landing { attempt: Frozen.of(attempt) }
 }
 
+// A landing that was the player's from take-off.
+pub type OwnLanding = Landing where it.attempt.pilot == :player
+
 pub fn Landing.score(self) -> Score {
   claim result.seals == @attempt.seal_count() and result.ticks == @attempt.flight.route.size
   claim result.area == @attempt.course.knots.size - @attempt.flight.spent.size
@@ -143,19 +146,22 @@ pub proof fn Landing.comes_back_from_its_code(self) {
   }
 }
 
-pub type Verdict = won | tied | lost
+pub type Verdict = won | tied | lost | practice
 
 // How an attempt that's over did against a challenge.
 pub fn verdict(attempt: Attempt, challenge: Landing) -> Verdict {
   // Nobody wins or ties with a flight that someone else began.
   claim if result is :won | :tied { attempt.pilot == :player }
   claim match landing_of(attempt) {
+    some(_) if attempt.pilot != :player => result == :practice
     some(landing) => (result == :won) == landing.score().beats(challenge.score())
+      and (result == :tied) == (landing.score() == challenge.score())
       and (result == :lost) == challenge.score().beats(landing.score())
     none => result == :lost
   }
 
   score = landing_of(attempt)?.score() else return :lost
+  if attempt.pilot != :player { return :practice }
   if score == challenge.score() { return :tied }
   if score.beats(challenge.score()) { :won } else { :lost }
 }
