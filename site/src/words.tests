@@ -1,4 +1,6 @@
+import ./rules/course { weave }
 import ./rules/samples { attempted, by_turns }
+import ./rules/skies { SkyNumber }
 
 test "a crash's advice is to pull the needed motif, if that was on the thread" {
   expect summary(attempted(42, []))
@@ -29,4 +31,24 @@ test "the thread isn't named with no carpet left, or at an isle" {
   expect remark(attempted(1, by_turns([0, 9000])))
     == "With no carpet left, there's nothing to glide on."
   expect remark(attempted(5, by_turns([0, 60]))) == "Keep your birds until you're past its tip."
+}
+
+// Each tick of the weaver's flight after which the gauge changes to words about the garden.
+fn garden_outlooks(sky: SkyNumber) -> List<(Int, Text)> {
+  var attempt = Attempt(Frozen.of(weave(sky)), :weaver), changes = List<(Int, Text)>()
+  while attempt.flight.ending is none {
+    before = outlook(attempt)
+    attempt.step(attempt.course.pulls[attempt.flight.ticks()])
+    now = outlook(attempt)
+    if now != before and (now.starts_with("Garden") or not changes.is_empty()) {
+      changes.push((attempt.flight.ticks(), now))
+    }
+  }
+
+  changes
+}
+
+test "the gauge says that the weaver is too low while she has birds still to pull" {
+  expect garden_outlooks(11) == [(1971, "Garden: too low"), (2005, "Garden: glide in")]
+  expect garden_outlooks(1) == [(824, "Garden: glide in")]
 }
