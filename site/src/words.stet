@@ -29,6 +29,19 @@ pub fn glide(carpet: Carpet) -> Text {
 }
 
 pub fn outlook(attempt: Attempt) -> Text {
+  spec land = attempt.course.land
+  spec is_past_all = every feature in land.features { feature.to <= attempt.flight.glider.x }
+
+  // Whoever does as the gauge says lands.
+  claim if result == "Garden: glide in" { attempt.flight.lands_unpulled(land) }
+
+  claim if attempt.flight.glider.y > thin_air {
+    result == "Thin air: too high"
+  } else if is_past_all {
+    result
+      == if attempt.flight.lands_unpulled(land) { "Garden: glide in" } else { "Garden: too low" }
+  }
+
   glider = attempt.flight.glider
   if glider.y > thin_air { return "Thin air: too high" }
   feature = attempt.course.land.feature_ahead(glider.x) else return "Garden: glide in"

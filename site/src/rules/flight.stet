@@ -142,6 +142,19 @@ pub fn Flight.forecast(self, land: Landscape, ticks: Int) -> List<Waypoint> {
   future.route
 }
 
+// Unlike an Int, this has no limit.
+spec data Ticks { count: Int }
+
+// The flight after this many more ticks with no pulling.
+spec fn Flight.glided(self, land: Landscape, ticks: Int) -> Flight {
+  if ticks <= 0 { self } else { @glided(land, ticks - 1).stepped(land, false) }
+}
+
+// Whether it has landed, or will if it's never pulled again.
+pub spec fn Flight.lands_unpulled(self, land: Landscape) -> Bool {
+  any ticks: Ticks { @glided(land, ticks.count).ending == Ending.landed }
+}
+
 // The flight that these pulls make.
 pub spec fn flown(land: Landscape, knots: [Motif], pulls: [Bool]) -> Flight {
   last = pulls.last() else return Flight(knots)
