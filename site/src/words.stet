@@ -44,8 +44,15 @@ pub fn outlook(attempt: Attempt) -> Text {
 
   glider = attempt.flight.glider
   if glider.y > thin_air { return "Thin air: too high" }
-  feature = attempt.course.land.feature_ahead(glider.x) else return "Garden: glide in"
-  "{feature.kind.title}: {feature.kind.answer?.plural else "glide"}"
+  if attempt.course.land.feature_ahead(glider.x) is some(feature) {
+    return "{feature.kind.title}: {feature.kind.answer?.plural else "glide"}"
+  }
+
+  if attempt.flight.would_glide_in(attempt.course.land) {
+    "Garden: glide in"
+  } else {
+    "Garden: too low"
+  }
 }
 
 pub table headline(ending: Ending) -> Str {

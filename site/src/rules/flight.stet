@@ -155,6 +155,37 @@ pub spec fn Flight.lands_unpulled(self, land: Landscape) -> Bool {
   any ticks: Ticks { @glided(land, ticks.count).ending == Ending.landed }
 }
 
+pub fn Flight.would_glide_in(self, land: Landscape) -> Bool {
+  claim result == @lands_unpulled(land)
+
+  var future = copy self
+  var ticks: ProofOnly<Ticks> = proof_only(Ticks { count: 0 })
+  while future.ending is none {
+    invariant ticks.count >= 0 and future == @glided(land, ticks.count)
+
+    future = future.stepped(land, false)
+    ticks = proof_only(Ticks { count: ticks.count + 1 })
+  }
+
+  prove every other: Ticks {
+    if @glided(land, other.count).ending == Ending.landed { future.ending == Ending.landed }
+  } by {
+    @has_one_ending(land, min(ticks.count, other.count), max(ticks.count, other.count))
+  }
+
+  future.ending == Ending.landed
+}
+
+proof fn Flight.has_one_ending(self, land: Landscape, earlier: Int, later: Int) {
+  require earlier <= later
+  decreases later - earlier
+  claim if @glided(land, earlier).ending is not none {
+    @glided(land, later) == @glided(land, earlier)
+  }
+
+  if earlier < later { @has_one_ending(land, earlier, later - 1) }
+}
+
 // The flight that these pulls make.
 pub spec fn flown(land: Landscape, knots: [Motif], pulls: [Bool]) -> Flight {
   last = pulls.last() else return Flight(knots)
