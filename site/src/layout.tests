@@ -1,4 +1,4 @@
-import test_tabs { BrowserTab, css, open_blank_tab, wait }
+import test_tabs { BoundingBox, BrowserTab, css, open_blank_tab, wait }
 import ./playing { challenge_address, code_of, fly, open_game, store_seals, wait_for_report }
 import ./rules/course { weave }
 import ./rules/samples { flight_a, flight_b, flight_d, landed }
@@ -128,4 +128,54 @@ test "the list of skies fits across, and a refused number's message is in sight"
       and not tab.overflows_horizontally(css(".wild"))
     tab.press("escape")
   }
+}
+
+fn is_inside(inner: BoundingBox, outer: BoundingBox) -> Bool {
+  outer.x <= inner.x <= outer.x + outer.width - inner.width
+    and outer.y <= inner.y <= outer.y + outer.height - inner.height
+}
+
+// Whether the page fits across, with the four gauges and the gold button in sight and uncovered.
+fn shows_the_loom(tab: BrowserTab, width: Int, height: Int) -> Bool {
+  notice = tab.bounding_box(css(".notice"))
+  screen = BoundingBox { x: 0.0, y: 0.0, width: F64(width), height: F64(height) }
+  parts = tab.bounding_boxes(css(".gauges div, .pull"))
+  parts.size == 5
+    and parts.all(part => is_inside(part, screen) and not part.overlaps(notice))
+    and not tab.overflows_horizontally(css("html, .gauges div"))
+}
+
+// Whether these parts of the dialog are in sight, and neither scrolled away nor over one another.
+fn dialog_shows(tab: BrowserTab, selector: Str, width: Int, height: Int) -> Bool {
+  dialog = tab.bounding_box(css("dialog"))
+  parts = tab.bounding_boxes(css(selector))
+  is_in_sight(tab, "dialog", width, height)
+    and not tab.overflows_horizontally(css("html, dialog"))
+    and parts.all(
+      part => is_inside(part, dialog) and parts.count(other => other.overlaps(part)) == 1
+    )
+}
+
+test "a narrow, short screen shows the gauges throughout a flight, and then the report" {
+  set_time_limit(240s)
+  (width, height, is_touched) =
+    each((320, 400, true), (320, 454, true), (360, 480, true), (412, 420, true), (400, 460, false))
+  sky = each(1, 5)
+  tab = if is_touched { open_phone("/?sky={sky}", "") } else { open_game(address: "/?sky={sky}") }
+  tab.resize(width, height)
+  expect shows_the_loom(tab, width, height)
+  fly(tab, [])
+  expect tab.count(css(".earned")) == 0
+  expect dialog_shows(tab, ".report h2, .report button", width, height)
+
+  tab.click("Watch the weaver")
+  always(
+    () => shows_the_loom(tab, width, height),
+    () => { wait(200ms * (weave(sky).weavers_flight.ticks() / 12 - 1)) },
+  )
+  tab.press("t")
+  tab.click("Fly on")
+  wait_for_report(tab)
+  expect tab.count(css(".earned")) == 3
+  expect dialog_shows(tab, ".report h2, .report button", width, height)
 }
