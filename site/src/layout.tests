@@ -1,3 +1,4 @@
+import random
 import test_tabs { BoundingBox, BrowserTab, css, open_blank_tab, wait }
 import ./playing { challenge_address, code_of, fly, open_game, store_seals, wait_for_report }
 import ./rules/course { weave }
@@ -8,6 +9,32 @@ with test_tabs
 fn is_in_sight(tab: BrowserTab, selector: Str, width: Int, height: Int) -> Bool {
   tab.bounding_boxes(css(selector))
     .all(box => 0.0 <= box.x <= F64(width) - box.width and 0.0 <= box.y <= F64(height) - box.height)
+}
+
+fn is_inside(inner: BoundingBox, outer: BoundingBox) -> Bool {
+  outer.x <= inner.x <= outer.x + outer.width - inner.width
+    and outer.y <= inner.y <= outer.y + outer.height - inner.height
+}
+
+// Whether the page fits across, with the four gauges and the gold button in sight and uncovered.
+fn shows_the_loom(tab: BrowserTab, width: Int, height: Int) -> Bool {
+  notice = tab.bounding_box(css(".notice"))
+  screen = BoundingBox { x: 0.0, y: 0.0, width: F64(width), height: F64(height) }
+  parts = tab.bounding_boxes(css(".gauges div, .pull"))
+  parts.size == 5
+    and parts.all(part => is_inside(part, screen) and not part.overlaps(notice))
+    and not tab.overflows_horizontally(css("html, .gauges div"))
+}
+
+// Whether these parts of the dialog are in sight, and neither scrolled away nor over one another.
+fn dialog_shows(tab: BrowserTab, selector: Str, width: Int, height: Int) -> Bool {
+  dialog = tab.bounding_box(css("dialog"))
+  parts = tab.bounding_boxes(css(selector))
+  is_in_sight(tab, "dialog", width, height)
+    and not tab.overflows_horizontally(css("html, dialog"))
+    and parts.all(
+      part => is_inside(part, dialog) and parts.count(other => other.overlaps(part)) == 1
+    )
 }
 
 test "each notice and dialog opens with its heading and its focused button in sight" {
@@ -44,7 +71,30 @@ test "the toolbar fits a narrow touch screen, with the title on two lines" {
   expect tab.bounding_boxes(css("header button")).all(box => box.width >= 30.0)
 }
 
-const small_screens = [(320, 568), (360, 640), (568, 320), (740, 360), (1024, 500)]
+const screens = screens_to_try(
+  [320, 381, 421, 441, 561, 601, 641, 801, 941, 1081],
+  [320, 400, 481, 521, 561, 681, 701, 761],
+  drawn: 20,
+)
+
+// A dialog has fewer layouts, and is slower to try.
+const screens_for_dialogs = screens_to_try([320, 441, 601, 641], [320, 400, 481, 681], drawn: 4)
+
+// The page has to fit any screen from 320 by 400 up, and any from 568 by 320 up. Each of the style
+// sheets' layouts is tightest on the smallest screen that gets it, so this has those, and some
+// common phones. The ones that are drawn at random owe nothing to the sheets.
+fn screens_to_try(widths: [Int], heights: [Int], drawn: Int = 0) -> List<(Int, Int)> {
+  var sizes: List<(Int, Int)> = [(320, 568), (360, 640), (568, 320), (740, 360), (1024, 500)]
+  for width in widths {
+    for height in heights {
+      if height >= 400 or width >= 568 { sizes.push((width, height)) }
+    }
+  }
+
+  var rng = random.new(1)
+  for _ in 0..drawn { sizes.push((rng.between(320, 700), rng.between(400, 700))) }
+  sizes
+}
 
 fn open_phone(address: Str, bests: Str) -> BrowserTab {
   tab = open_blank_tab()
@@ -56,16 +106,63 @@ fn open_phone(address: Str, bests: Str) -> BrowserTab {
   tab
 }
 
-test "the longest briefing, with a best and a challenge, leaves the gold button clear" {
+test "a lesson's briefing, with its hint, leaves the gauges and the gold button clear" {
   set_time_limit(120s)
-  code = landed(weave(6).pulls, sky: 6).code()
-  tab = open_phone("/?sky=6&challenge={each("nonsense", code)}", "6 {code}")
-  expect tab.count(css(".best, .challenge")) == 2
-  for (width, height) in small_screens {
+  tab = open_phone("/?sky={each(1, 4, 6)}", "")
+  for (width, height) in screens {
     tab.resize(width, height)
-    wait(400ms)
+    expect is_in_sight(tab, ".notice, .notice button, header button", width, height)
+    expect shows_the_loom(tab, width, height)
+  }
+}
+
+test "the gauges' longest words fit, and leave the sky the size that it was" {
+  set_time_limit(120s)
+  tab = open_phone("/?sky=522", "")
+  skies = screens.map(((width, height)) => {
+    tab.resize(width, height)
+    tab.bounding_box(css(".sky"))
+  })
+
+  tab.click("Watch the weaver")
+  wait(15s)
+  tab.press("p")
+  expect tab.texts(css(".stripe, .outlook, .left"))
+    == ["1.8 rows of plain wool", "Floating isle: glide", "35.8 of 44 rows"]
+  for index, (width, height) in screens {
+    tab.resize(width, height)
+    expect is_in_sight(tab, ".notice", width, height) and shows_the_loom(tab, width, height)
+    expect tab.bounding_box(css(".sky")) == skies[index]
+  }
+}
+
+test "Skies and the help open with their heading and their focus in sight, from any sky" {
+  set_time_limit(240s)
+  (key, sky) = each(("s", 4), ("s", 6), ("s", 7), ("h", 1))
+  tab = open_phone("/?sky={sky}", "")
+  for (width, height) in screens_for_dialogs {
+    tab.resize(width, height)
+    tab.press(key)
+    expect dialog_shows(tab, "dialog hgroup, dialog :focus", width, height)
+    tab.press("escape")
+  }
+}
+
+test "the longest briefing, with a best and a challenge, leaves the gauges and the button clear" {
+  set_time_limit(120s)
+
+  // Sky 6 has the longest advice, and sky 993 the longest name.
+  (sky, is_usable) = each((6, false), (6, true), (993, true))
+  code = landed(weave(sky).pulls, sky: sky).code()
+  tab = open_phone(
+    "/?sky={sky}&challenge={if is_usable { code } else { "nonsense" }}",
+    "{sky} {code}",
+  )
+  expect tab.count(css(".best, .challenge")) == 2
+  for (width, height) in screens {
+    tab.resize(width, height)
     expect is_in_sight(tab, ".notice, .notice button, .pull", width, height)
-    expect not tab.bounding_box(css(".notice")).overlaps(tab.bounding_box(css(".pull")))
+    expect shows_the_loom(tab, width, height)
   }
 }
 
@@ -84,7 +181,7 @@ test "a landing's report shows its results and its link, with nothing hidden by 
     wait_for_report(tab)
   }
 
-  for (width, height) in small_screens {
+  for (width, height) in screens_for_dialogs {
     tab.resize(width, height)
 
     // The report opens afresh when the help is closed.
@@ -92,10 +189,8 @@ test "a landing's report shows its results and its link, with nothing hidden by 
     tab.press("escape")
     if is_own { tab.click("Challenge a friend") }
     wait(400ms)
-    expect is_in_sight(tab, "dialog, dialog hgroup, dialog footer button, #link", width, height)
-    expect not tab.bounding_box(css("dialog hgroup"))
-      .overlaps(tab.bounding_box(css("dialog footer")))
-    expect not tab.overflows_horizontally(css("dialog"))
+    expect dialog_shows(tab, "dialog hgroup, dialog footer", width, height)
+    expect dialog_shows(tab, "dialog footer button, #link", width, height)
   }
 }
 
@@ -103,12 +198,11 @@ test "a watched flight's two buttons are side by side in sight, in a banner of o
   set_time_limit(120s)
   tab = open_phone(challenge_address(flight_d), "")
   tab.click(each("Watch the weaver", "Watch the challenge"))
-  for (width, height) in small_screens {
+  for (width, height) in screens {
     tab.resize(width, height)
-    wait(400ms)
     [first, second] = tab.bounding_boxes(css(".notice button")) else panic("there are two buttons")
     expect is_in_sight(tab, ".notice, .notice button", width, height) and first.y == second.y
-    expect not tab.overflows_horizontally(css(".notice"))
+    expect not tab.overflows_horizontally(css(".notice")) and shows_the_loom(tab, width, height)
     expect tab.bounding_box(css(".notice")).height < 1.5 * first.height
   }
 }
@@ -117,7 +211,7 @@ test "the list of skies fits across, and a refused number's message is in sight"
   set_time_limit(120s)
   tab = open_phone("/", "")
   store_seals(tab, [(9, 3), (999, 1)])
-  for (width, height) in small_screens {
+  for (width, height) in screens_for_dialogs {
     tab.resize(width, height)
     tab.click("Skies")
     expect is_in_sight(tab, "dialog, dialog hgroup, dialog :focus", width, height)
@@ -128,32 +222,6 @@ test "the list of skies fits across, and a refused number's message is in sight"
       and not tab.overflows_horizontally(css(".wild"))
     tab.press("escape")
   }
-}
-
-fn is_inside(inner: BoundingBox, outer: BoundingBox) -> Bool {
-  outer.x <= inner.x <= outer.x + outer.width - inner.width
-    and outer.y <= inner.y <= outer.y + outer.height - inner.height
-}
-
-// Whether the page fits across, with the four gauges and the gold button in sight and uncovered.
-fn shows_the_loom(tab: BrowserTab, width: Int, height: Int) -> Bool {
-  notice = tab.bounding_box(css(".notice"))
-  screen = BoundingBox { x: 0.0, y: 0.0, width: F64(width), height: F64(height) }
-  parts = tab.bounding_boxes(css(".gauges div, .pull"))
-  parts.size == 5
-    and parts.all(part => is_inside(part, screen) and not part.overlaps(notice))
-    and not tab.overflows_horizontally(css("html, .gauges div"))
-}
-
-// Whether these parts of the dialog are in sight, and neither scrolled away nor over one another.
-fn dialog_shows(tab: BrowserTab, selector: Str, width: Int, height: Int) -> Bool {
-  dialog = tab.bounding_box(css("dialog"))
-  parts = tab.bounding_boxes(css(selector))
-  is_in_sight(tab, "dialog", width, height)
-    and not tab.overflows_horizontally(css("html, dialog"))
-    and parts.all(
-      part => is_inside(part, dialog) and parts.count(other => other.overlaps(part)) == 1
-    )
 }
 
 test "a narrow, short screen shows the gauges throughout a flight, and then the report" {
