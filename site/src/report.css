@@ -49,3 +49,9 @@ footer { position: sticky; bottom: 0; padding-block: 0.5rem 0.9rem; background: 
   .route { height: 78px }
   footer { margin: 0; padding-bottom: 0.5rem }
 }
+
+@media (max-height: 480px) and (max-width: 440px) {
+  .report { padding-top: 0.5rem; padding-inline: 0.75rem }
+  h2 { font-size: 1.2rem }
+  footer { padding-bottom: 0.5rem }
+}

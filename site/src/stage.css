@@ -54,7 +54,7 @@ small { color: var(--faded) }
   .notice:not(.banner) { justify-self: end; margin-top: 3rem }
 }
 
-@media (max-height: 480px) {
+@media (max-height: 480px), (max-width: 440px) and (max-height: 520px) {
   .notice { justify-self: end; row-gap: 0.1rem; padding: 0.5rem 1rem; font-size: 0.85rem }
   h2 { font-size: 1.2rem }
 }
@@ -66,11 +66,11 @@ small { color: var(--faded) }
 }
 
 @media (max-height: 480px) {
-  .banner:has(.choices) { max-width: min(32rem, 72%) }
+  .banner:has(.choices) { max-width: clamp(18rem, 72%, 32rem) }
 }
 
 /* To make room for results, the briefing is set tighter, and loses the hint that the gold button repeats. */
-@media (max-width: 560px) and (max-height: 700px), (max-height: 560px) {
+@media (max-width: 340px) and (max-height: 760px), (max-width: 560px) and (max-height: 700px), (max-height: 560px) {
   .notice:has(.best, .challenge) {
     gap: 0 0.5rem;
     max-width: min(36rem, 100%);
@@ -82,4 +82,11 @@ small { color: var(--faded) }
   .notice:has(.best, .challenge) h2 { font-size: 1.2rem }
   .notice:has(.best, .challenge) button { min-height: 2.2rem; padding: 0 0.75rem }
   .notice:has(.best, .challenge) .hint { display: none }
+}
+
+/* A second row of buttons would cover the gauges. */
+@media (max-width: 440px) and (max-height: 520px) {
+  .notice:has(.challenge) .choices { flex-wrap: nowrap }
+  .notice:has(.challenge) .choices button { flex: 0 1 auto; padding-inline: 0.5rem; line-height: 1.2; white-space: normal }
+  .notice:has(.challenge) .choices .primary { flex: none }
 }
