@@ -1,6 +1,8 @@
 import random
 import test_tabs { BoundingBox, BrowserTab, css, open_blank_tab, wait }
-import ./playing { challenge_address, code_of, fly, open_game, store_seals, wait_for_report }
+import ./playing {
+  challenge_address, code_of, fly, open_game, open_phone, store_seals, wait_for_report,
+}
 import ./rules/course { weave }
 import ./rules/samples { flight_a, flight_b, flight_d, landed }
 
@@ -94,16 +96,6 @@ fn screens_to_try(widths: [Int], heights: [Int], drawn: Int = 0) -> List<(Int, I
   var rng = random.new(1)
   for _ in 0..drawn { sizes.push((rng.between(320, 700), rng.between(400, 700))) }
   sizes
-}
-
-fn open_phone(address: Str, bests: Str) -> BrowserTab {
-  tab = open_blank_tab()
-  tab.add_touch_screen()
-  tab.store(:local, "bests", bests)
-  tab.visit(address)
-  tab.set_frame_rate(5)
-  wait(400ms)
-  tab
 }
 
 test "a lesson's briefing, with its hint, leaves the gauges and the gold button clear" {

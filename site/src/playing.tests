@@ -1,10 +1,20 @@
 // Steps that the page's tests share.
-import test_tabs { BrowserTab, TestColor, css, open_tab, wait }
+import test_tabs { BrowserTab, TestColor, css, open_blank_tab, open_tab, wait }
 import ./rules/samples { by_turns, landed }
 
 // At five frames a second, each frame is twelve ticks, in which a pull undoes three knots.
 pub fn open_game(address: Str = "/", browser: Str = "tab") -> BrowserTab {
   tab = open_tab(address, browser: browser)
+  tab.set_frame_rate(5)
+  wait(400ms)
+  tab
+}
+
+pub fn open_phone(address: Str, bests: Str) -> BrowserTab {
+  tab = open_blank_tab()
+  tab.add_touch_screen()
+  tab.store(:local, "bests", bests)
+  tab.visit(address)
   tab.set_frame_rate(5)
   wait(400ms)
   tab
