@@ -3,11 +3,7 @@ import ./playing { open_phone, reading }
 
 with test_tabs
 
-fn finger_down_on_the_sky(tab: BrowserTab, place: BoundingBox) {
-  sky = tab.bounding_box(css(".sky"))
-  (x, y) = (place.x + place.width / 2.0, place.y + place.height / 2.0)
-  tab.finger_down(css(".sky"), x - sky.x, y - sky.y)
-}
+fn middle_of(box: BoundingBox) -> (F64, F64) { (box.x + box.width / 2.0, box.y + box.height / 2.0) }
 
 test "a tap on the sky, where a watched flight's button stood before the pause, only flies on" {
   set_time_limit(120s)
@@ -17,10 +13,10 @@ test "a tap on the sky, where a watched flight's button stood before the pause, 
   tab.resize(width, height)
   tab.tap("Watch the weaver")
   wait(2600ms)
-  place = tab.bounding_box(button)
+  (x, y) = middle_of(tab.bounding_box(button))
   tab.tap("Pause")
   expect reading(tab, "h2, .left") == "Paused | 22.8 of 24 rows"
-  finger_down_on_the_sky(tab, place)
+  tab.finger_down(css(".sky"), x, y - tab.bounding_box(css(".sky")).y)
   tab.finger_up()
   expect reading(tab, ".notice p") == "This is the flight that your carpet was woven from."
   expect reading(tab, ".left") == "22.8 of 24 rows"
@@ -28,4 +24,56 @@ test "a tap on the sky, where a watched flight's button stood before the pause, 
   expect reading(tab, ".left") == "20 of 24 rows"
   tab.tap(button)
   expect tab.is_visible(then_shown)
+}
+
+// Each way in which buttons can appear while a finger is down.
+type Change = resuming | pausing | briefing | report | skies | help
+
+fn lead_up_to(tab: BrowserTab, change: Change) {
+  tab.visit("/?sky=1")
+  match change {
+    :resuming => {
+      tab.click("Watch the weaver")
+      tab.press("p")
+    }
+    :briefing => tab.click("Watch the weaver")
+    :report => {
+      tab.click("Take off")
+      wait(4600ms)
+    }
+    :pausing | :skies | :help => tab.click("Take off")
+  }
+}
+
+fn bring_about(tab: BrowserTab, change: Change) {
+  match change {
+    :resuming => if tab.is_visible("Paused") { tab.press("p") }
+    :pausing => tab.press("p")
+    :briefing => tab.press("r")
+    :report => wait(600ms)
+    :skies => tab.press("s")
+    :help => tab.press("h")
+  }
+}
+
+test "lifting a finger does nothing to whatever has appeared under it since it went down" {
+  set_time_limit(480s)
+  change =
+    each(Change.resuming, Change.pausing, Change.briefing, Change.report, Change.skies, Change.help)
+  tab = open_phone("/", "")
+  tab.resize(740, 740)
+  lead_up_to(tab, change)
+  bring_about(tab, change)
+
+  // The last place is outside any dialog, where a tap would close it.
+  places = tab.bounding_boxes(css(".notice button, dialog button")).map(middle_of)
+  for (x, y) in places.filter(((_, y)) => y < 720.0) + [(5.0, 300.0)] {
+    lead_up_to(tab, change)
+    tab.finger_down(css("main"), x, y)
+    bring_about(tab, change)
+    (shown, focused) = (tab.screen(), tab.texts(css("button:focus")))
+    tab.finger_up()
+    expect tab.screen() == shown
+    expect tab.texts(css("button:focus")).all(button => focused.has(button))
+  }
 }
