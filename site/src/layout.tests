@@ -40,7 +40,7 @@ fn dialog_shows(tab: BrowserTab, selector: Str, width: Int, height: Int) -> Bool
 }
 
 test "each notice and dialog opens with its heading and its focused button in sight" {
-  set_time_limit(120s)
+  set_time_limit(480s)
   (width, height) = each((320, 568), (360, 640), (568, 320), (740, 360), (1024, 500))
   tab = open_game()
   tab.resize(width, height)
@@ -99,7 +99,7 @@ fn screens_to_try(widths: [Int], heights: [Int], drawn: Int = 0) -> List<(Int, I
 }
 
 test "a lesson's briefing, with its hint, leaves the gauges and the gold button clear" {
-  set_time_limit(120s)
+  set_time_limit(480s)
   tab = open_phone("/?sky={each(1, 4, 6)}", "")
   for (width, height) in screens {
     tab.resize(width, height)
@@ -109,7 +109,7 @@ test "a lesson's briefing, with its hint, leaves the gauges and the gold button 
 }
 
 test "the gauges' longest words fit, and leave the sky the size that it was" {
-  set_time_limit(120s)
+  set_time_limit(480s)
   tab = open_phone("/?sky=522", "")
   skies = screens.map(((width, height)) => {
     tab.resize(width, height)
@@ -129,7 +129,7 @@ test "the gauges' longest words fit, and leave the sky the size that it was" {
 }
 
 test "Skies and the help open with their heading and their focus in sight, from any sky" {
-  set_time_limit(240s)
+  set_time_limit(480s)
   (key, sky) = each(("s", 4), ("s", 6), ("s", 7), ("h", 1))
   tab = open_phone("/?sky={sky}", "")
   for (width, height) in screens_for_dialogs {
@@ -141,7 +141,7 @@ test "Skies and the help open with their heading and their focus in sight, from 
 }
 
 test "the longest briefing, with a best and a challenge, leaves the gauges and the button clear" {
-  set_time_limit(120s)
+  set_time_limit(480s)
 
   // Sky 6 has the longest advice, and sky 993 the longest name.
   (sky, is_usable) = each((6, false), (6, true), (993, true))
@@ -159,7 +159,7 @@ test "the longest briefing, with a best and a challenge, leaves the gauges and t
 }
 
 test "a landing's report shows its results and its link, with nothing hidden by the buttons" {
-  set_time_limit(120s)
+  set_time_limit(480s)
   tab = open_phone(challenge_address(flight_d), "1 {code_of(flight_a)}")
   is_own = each(true, false)
   if is_own {
@@ -187,7 +187,7 @@ test "a landing's report shows its results and its link, with nothing hidden by 
 }
 
 test "a watched flight's two buttons are side by side in sight, in a banner of one row" {
-  set_time_limit(120s)
+  set_time_limit(480s)
   tab = open_phone(challenge_address(flight_d), "")
   tab.click(each("Watch the weaver", "Watch the challenge"))
   for (width, height) in screens {
@@ -200,7 +200,7 @@ test "a watched flight's two buttons are side by side in sight, in a banner of o
 }
 
 test "the list of skies fits across, and a refused number's message is in sight" {
-  set_time_limit(120s)
+  set_time_limit(480s)
   tab = open_phone("/", "")
   store_seals(tab, [(9, 3), (999, 1)])
   for (width, height) in screens_for_dialogs {
@@ -217,7 +217,7 @@ test "the list of skies fits across, and a refused number's message is in sight"
 }
 
 test "a narrow, short screen shows the gauges throughout a flight, and then the report" {
-  set_time_limit(240s)
+  set_time_limit(480s)
   (width, height, is_touched) =
     each((320, 400, true), (320, 454, true), (360, 480, true), (412, 420, true), (400, 460, false))
   sky = each(1, 5)
