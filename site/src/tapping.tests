@@ -77,3 +77,17 @@ test "lifting a finger does nothing to whatever has appeared under it since it w
     expect tab.texts(css("button:focus")).all(button => focused.has(button))
   }
 }
+
+test "a tap on what was there works, and so do a key and a mouse after a touch that's interrupted" {
+  set_time_limit(120s)
+  tab = open_phone("/", "")
+  tab.tap("Mute")
+  expect tab.is_visible("Unmute")
+  tab.tap("Skies")
+  tab.tap(css(".by-number label"))
+  expect tab.is_focused(css("#sky-number"))
+  tab.finger_down(css(".atlas"), 30.0, 30.0)
+  tab.cancel_touch()
+  if each(true, false) { tab.press_in("Close", "enter") } else { tab.click("Close") }
+  expect tab.is_focused("Take off")
+}
