@@ -1,5 +1,6 @@
 #!/usr/bin/env python3
 """Reads back from the screen how seals look with forced colors, as in Windows' contrast themes."""
+import itertools
 import json
 import sys
 
@@ -67,5 +68,48 @@ def test_skies_shows_earned_seals_as_discs(tab):
         assert skies == ["XXX", "Xoo", "ooo", "ooo", "ooo", "ooo", "XXX"], (theme, skies)
 
 
-with open_tab() as tab:
-    test_skies_shows_earned_seals_as_discs(tab)
+def check_told_apart(theme, earned, missing):
+    """Whatever seals look like, each can be seen, and no earned one looks like a missing one."""
+    assert earned and missing
+    assert all(any(ink) for ink in earned + missing), f"a seal can't be seen in the {theme} theme"
+    for one, other in itertools.product(earned, missing):
+        unlike = sum(a != b for a, b in zip(middle_of(one), middle_of(other)))
+        assert unlike >= 10, f"an earned seal looks like a missing one in the {theme} theme"
+
+
+def test_any_count_of_seals_can_be_read_in_skies(tab):
+    open_skies(tab, {sky: sky % 4 for sky in range(1, 11)})
+    for theme in THEMES:
+        force_colors(tab, theme)
+        check_told_apart(theme, ink_of(tab, ".pips .won"), ink_of(tab, ".pips :not(.won)"))
+
+
+def seals_in_report(tab, label):
+    tab.wait_for(".report")
+    inks = {}
+    for theme in THEMES:
+        force_colors(tab, theme)
+        inks[theme] = ink_of(tab, f".report [aria-label='{label}']")
+    return inks
+
+
+def test_a_reports_seals_can_be_read(tab):
+    tab.visit("/?sky=1")
+    tab.click("Take off")
+    missing = seals_in_report(tab, "Not earned")
+    tab.click("Watch the weaver")
+    tab.wait_for(".outlook", "Garden: glide in")
+    tab.click("Take the thread")
+    tab.click("Fly on")
+    earned = seals_in_report(tab, "Earned")
+    for theme in THEMES:
+        check_told_apart(theme, earned[theme], missing[theme])
+
+
+for test in [
+    test_a_reports_seals_can_be_read,
+    test_any_count_of_seals_can_be_read_in_skies,
+    test_skies_shows_earned_seals_as_discs,
+]:
+    with open_tab() as tab:
+        test(tab)
