@@ -52,7 +52,7 @@ def shape_of(ink):
 def open_skies(tab, seals):
     logbook = {"entries": [{"sky": sky, "seals": count} for sky, count in seals.items()]}
     tab.visit("/")
-    tab.run(f"localStorage.logbook = {json.dumps(logbook)!r}; document.body.replaceChildren()")
+    tab.run(f"localStorage.logbook = {json.dumps(logbook)!r}")
     tab.visit("/?sky=1")
     tab.click("Skies")
     tab.wait_for(".wild .pips")

@@ -20,6 +20,12 @@ p { color: var(--faded) }
 .pips span { width: 0.85rem; height: 0.85rem; border: 1px dashed var(--faded); border-radius: 50% }
 .pips .won { border: none; background: var(--gold) }
 
+/* Forced colors keep a background only if it's one of the theme's own. */
+@media (forced-colors: active) {
+  .pips .won { background: CanvasText }
+  .sky-card .won { background: ButtonText }
+}
+
 .total { color: var(--gold) }
 
 .by-number { display: flex; flex-flow: row wrap; align-items: center; justify-content: center; gap: 0.5rem }

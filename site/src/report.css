@@ -11,6 +11,10 @@ hgroup { text-align: center }
 .seal { display: grid; place-items: center; width: 2.3rem; height: 2.3rem; border: 2px dashed #ffffff40; border-radius: 50% }
 .earned .seal { border-color: #8a5a14; background: var(--gold); color: var(--night); box-shadow: 0 0 0 2px var(--gold) }
 
+@media (forced-colors: active) {
+  .earned .seal { border-color: CanvasText; background: CanvasText; color: Canvas }
+}
+
 figure { margin-inline: 0 }
 figcaption { display: flex; flex-wrap: wrap; gap: 0.2rem 1rem; margin: 0 0 0.5rem; color: var(--faded); font-size: 0.85rem }
 figcaption b { margin-right: auto; color: var(--ivory) }
