@@ -1,5 +1,5 @@
 import test_tabs { BrowserTab, css, wait }
-import ./playing { in_the_air, open_game, pull_for, reading }
+import ./playing { in_the_air, open_game, pull_for, reading, take_off_and_pull }
 
 with test_tabs
 
@@ -152,4 +152,16 @@ test "letting go of the main button stops the pull, though another is still held
   tab.fire_event(target, "pointermove")
   wait(1s)
   expect reading(tab, ".left") == "21 of 24 rows"
+}
+
+test "Space ends a pause only as it comes up, and costs no carpet" {
+  tab = open_game(address: "/?sky=1")
+  take_off_and_pull(tab, [24])
+  tab.press("p")
+  tab.key_down("space")
+  wait(1s)
+  expect tab.is_visible("Paused")
+  tab.key_up("space")
+  wait(1s)
+  expect tab.count(css(".notice")) == 0 and reading(tab, ".left") == "24 of 24 rows"
 }

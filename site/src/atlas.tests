@@ -1,6 +1,7 @@
 import test_tabs { BrowserTab, css, wait }
 import ./playing {
   code_of, in_the_air, land_the_first_sky, open_game, pull_for, reading, result_a, store_seals,
+  wait_for_report, watch,
 }
 import ./rules/samples { flight_a }
 
@@ -104,4 +105,17 @@ test "with every sky landed and a best in each, the first opens, and the last ca
   tab.scroll_by(css(".wild"), 0.0, 100_000.0)
   wait(1s)
   expect tab.texts(css(".wild td:nth-child(1)")).last() == "999"
+}
+
+test "the last sky leads on to the first" {
+  set_time_limit(120s)
+  tab = open_game(address: "/?sky=999")
+  watch(tab, 1800)
+  tab.click("Take the thread")
+  tab.click("Fly on")
+  wait_for_report(tab)
+  expect reading(tab, ".summary").starts_with("3 seals, 20.4 rows left, 32.72 seconds.")
+  tab.click("Next sky")
+  expect reading(tab, "h2") == "First Feathers" and tab.address() == "/?sky=1"
+  expect tab.stored_keys(:local).is_empty()
 }

@@ -1,7 +1,7 @@
-import test_tabs { BrowserTab, css, role, wait }
+import test_tabs { BrowserTab, css, wait }
 import ./playing {
-  challenge_address, code_of, fly, fly_again, has_ghost, open_game, open_with_best, reading,
-  result_a, result_b, result_d, result_e, shows_ghost_route, wait_for_report,
+  challenge_address, code_of, fly, fly_again, has_ghost, open_game, open_with_best, outcome,
+  reading, result_a, result_b, result_d, result_e, shows_ghost_route, wait_for_report,
 }
 import ./rules/samples { drumming, flight_a, flight_b, flight_d, flight_e, landed }
 
@@ -135,4 +135,15 @@ test "the link to a flight of single taps has each knot in its tick" {
   expect reading(tab, ".scrap-size") == "16 of 24 rows"
   expect challenge_a_friend(tab) == "/?sky=1&challenge={landed(drumming()).code()}"
   expect tab.address() == "/"
+}
+
+test "the next sky has no challenge, verdict or ghost left over from this one" {
+  set_time_limit(120s)
+  tab = open_game(address: challenge_address(flight_d))
+  fly(tab, flight_a)
+  tab.click("Next sky")
+  expect reading(tab, "h2, .challenge") == "The Salt Lakes" and tab.address() == "/?sky=2"
+  fly(tab, [])
+  expect outcome(tab).starts_with("Into the lake, 7.4 seconds, 23% of the way, 2 of 8 lit")
+  expect tab.count(css(".verdict, .ghosts")) == 0 and not has_ghost(tab)
 }

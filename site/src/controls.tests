@@ -133,3 +133,14 @@ test "holding Enter on a button presses it once, and not the one that comes afte
   tab.key_down("enter")
   expect screen_without_tooltip(tab) != before and is_unmoved_by_held(tab, "enter")
 }
+
+test "M mutes and unmutes, without taking Space from the briefing or pausing a flight" {
+  tab = open_game()
+  tab.press("m")
+  expect tab.is_visible("Unmute")
+  tab.press("space")
+  wait(400ms)
+  expect tab.count(css(".notice")) == 0
+  tab.press("m")
+  expect tab.is_visible("Mute") and tab.count(css(".notice")) == 0
+}

@@ -1,5 +1,8 @@
 import test_tabs { BrowserTab, css, wait }
-import ./playing { in_the_air, land_the_first_sky, open_game, pull_for, reading, wait_for_report }
+import ./playing {
+  fly, in_the_air, land_the_first_sky, open_game, pull_for, reading, result_a, wait_for_report,
+}
+import ./rules/samples { flight_a, flight_b }
 
 with test_tabs
 
@@ -60,4 +63,26 @@ test "once every lesson has been landed, the page opens on the first wild sky" {
   entries = List.filled_by(6, index => "\{\"sky\":{index + 1},\"seals\":1}")
   open_game().store(:local, "logbook", "\{\"entries\":[{entries.join(",")}]}")
   expect reading(open_game(), ".eyebrow") == "Test flight 7"
+}
+
+fn total_shown(tab: BrowserTab) -> Text {
+  tab.click("Skies")
+  total = reading(tab, ".total")
+  tab.click("Close")
+  total
+}
+
+test "a damaged logbook counts as empty and starts afresh, and the best still stands" {
+  set_time_limit(120s)
+  tab = open_game(address: "/?sky=1")
+  fly(tab, flight_a)
+  text = tab.stored(:local, "logbook") else panic("the seals were saved")
+  tab.store(:local, "logbook", text[..text.size - 2])
+  tab.reload()
+  wait(400ms)
+  expect total_shown(tab) == "0 seals in all" and reading(tab, ".best") == "Your best: {result_a}"
+  fly(tab, flight_b)
+  expect reading(tab, ".standing") == "Your best: {result_a}"
+  tab.click("Fly again")
+  expect total_shown(tab) == "2 seals in all"
 }

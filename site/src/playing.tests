@@ -72,6 +72,19 @@ pub fn fly_again(tab: BrowserTab, turns: [Int]) {
   fly(tab, turns)
 }
 
+// The ticks are whole frames.
+pub fn watch(tab: BrowserTab, ticks: Int, whom: Str = "the weaver") {
+  tab.click("Watch {whom}")
+  wait(200ms * (ticks / 12))
+}
+
+// How it ended, how long it took, how far it got, the lanterns and the scrap.
+pub fn outcome(tab: BrowserTab) -> Text {
+  [way, lit, _] = tab.texts(css(".seals small")) else panic("there are three seals")
+  time = "{reading(tab, ".summary").cut_text(" in the air").0}"
+  "{reading(tab, ".report h2")}, {time}, {way}, {lit}, {reading(tab, ".scrap-size")}"
+}
+
 pub const result_a = "3 seals, 16.2 rows left, 22.15 seconds"
 pub const result_b = "2 seals, 18.6 rows left, 20.88 seconds"
 pub const result_c = "3 seals, 16.2 rows left, 22.05 seconds"

@@ -1,6 +1,7 @@
 import test_tabs { BrowserTab, TestColor, css, wait }
 import ./playing {
-  in_the_air, land_the_first_sky, map_color, pull_for, reading, sky_color, wait_for_report,
+  fly, in_the_air, land_the_first_sky, map_color, open_game, pull_for, reading, sky_color,
+  wait_for_report,
 }
 
 with test_tabs
@@ -116,4 +117,14 @@ test "a landing's report has room for them there too, and for its result" {
   expect tab.bounding_box(css(".report h2")).y >= 0.0 and tab.is_visible("New best")
   buttons = tab.bounding_box(css(".report footer"))
   expect tab.bounding_boxes(css(".scrap, .route")).all(box => box.y + box.height <= buttons.y)
+}
+
+test "a crash on open sand, with carpet left, gets advice about birds" {
+  set_time_limit(120s)
+  tab = open_game(address: "/?sky=6")
+  fly(tab, [156, 36, 12, 48, 288, 48])
+  expect reading(tab, ".report h2, .scrap-size") == "Down in the sand | 45.4 of 52 rows"
+  expect reading(tab, ".seals small").starts_with("32% of the way")
+  expect reading(tab, ".summary")
+    .ends_with("Birds take a moment to lift, so pull them in good time.")
 }

@@ -1,30 +1,18 @@
 import test_tabs { BrowserTab, TestColor, css, wait }
 import ./paint/dyes { dye_of }
 import ./playing {
-  challenge_address, code_of, fly_again, has_ghost, map_color, open_game, open_with_best, pull_for,
-  reading, result_a, result_d, result_e, shows_ghost_route, sky_color, wait_for_report,
+  challenge_address, code_of, fly_again, has_ghost, map_color, open_game, open_with_best, outcome,
+  pull_for, reading, result_a, result_d, result_e, shows_ghost_route, sky_color, wait_for_report,
+  watch,
 }
 import ./rules/course { weave }
 import ./rules/samples { by_turns, flight_a, flight_b, flight_d, flight_e, landed }
 
 with test_tabs
 
-// The ticks are whole frames.
-fn watch(tab: BrowserTab, ticks: Int, whom: Str = "the weaver") {
-  tab.click("Watch {whom}")
-  wait(200ms * (ticks / 12))
-}
-
 fn glide_to_the_end(tab: BrowserTab) {
   tab.click("Fly on")
   wait_for_report(tab)
-}
-
-// How it ended, how long it took, how far it got, the lanterns and the scrap.
-fn outcome(tab: BrowserTab) -> Text {
-  [way, lit, _] = tab.texts(css(".seals small")) else panic("there are three seals")
-  time = "{reading(tab, ".summary").cut_text(" in the air").0}"
-  "{reading(tab, ".report h2")}, {time}, {way}, {lit}, {reading(tab, ".scrap-size")}"
 }
 
 fn buttons(tab: BrowserTab) -> Text { reading(tab, ".report button") }

@@ -52,3 +52,8 @@ test "the gauge says that the weaver is too low while she has birds still to pul
   expect garden_outlooks(11) == [(1971, "Garden: too low"), (2005, "Garden: glide in")]
   expect garden_outlooks(1) == [(824, "Garden: glide in")]
 }
+
+test "the gauge takes back its word when a pull spoils a safe glide" {
+  expect garden_outlooks(666)
+    == [(1703, "Garden: glide in"), (1729, "Garden: too low"), (1745, "Garden: glide in")]
+}
