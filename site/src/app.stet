@@ -1,4 +1,3 @@
-import browser
 import icons { Icon }
 import widgets/tooltips
 import ./atlas { Atlas }
@@ -6,6 +5,7 @@ import ./bests
 import ./controls { Action }
 import ./game
 import ./help { Help }
+import ./input
 import ./logbook
 import ./loom { Loom }
 import ./report { Report }
@@ -31,7 +31,7 @@ claim before game.link_to(landing) { landing.attempt.pilot == :player }
 claim never uses Landing.code except [game.link_to, bests.offer]
 
 view Page() {
-  <main class="dark" on.keydown={press_key(event)} on.keyup={release_key(event)}>
+  <main class="dark" on.keydown={input.press_key(event)} on.keyup={input.release_key(event)}>
     <Toolbar/>
     <Stage/>
     <Loom/>
@@ -70,23 +70,4 @@ view Tool(does: Action, label: Str, icon: icons.Drawing, ...button) {
   <button class="ghost icon" aria-label={label} data-tip={label} on.click={controls.run(does)} ...>
     <Icon name={icon}/>
   </button>
-}
-
-// In the air, Space always pulls. It resumes a taken flight at once, where "Fly on" would wait for
-// it to come up. Otherwise it's left to any button that has the focus.
-fn is_for_the_thread(event: KeyEvent) -> Bool {
-  is_in_the_air = not game.pilot.is_watched() and game.phase is :flying | :down
-  focused = document.active_element
-  is_resuming = game.pilot == :taker and focused?.id == "fly"
-  event.key == " " and (is_in_the_air or is_resuming or focused?.tag_name != "BUTTON")
-}
-
-fn press_key(event: KeyEvent) {
-  if is_for_the_thread(event) { game.press_key(event) } else { controls.press_shortcut(event) }
-}
-
-// Some browsers click the focused button when Space comes up, even if its press was prevented.
-fn release_key(event: KeyEvent) {
-  if is_for_the_thread(event) { event.prevent_default() }
-  game.let_go(:key(event.key))
 }

@@ -1,5 +1,4 @@
-// What the toolbar and the keyboard can do, apart from pulling the thread.
-import browser
+// What the toolbar's buttons and the shortcut keys do, and which dialog they've opened.
 import widgets/shortcuts
 import ./game
 import ./sound
@@ -18,11 +17,6 @@ pub const commands: List<shortcuts.Command<Action>> = [
 ]
 
 pub var dialog: Dialog? = none
-var listener = shortcuts.Listener()
-
-pub fn press_shortcut(event: KeyEvent) {
-  if not event.repeat and @listener.press(event, commands) is some(chosen) { run(chosen) }
-}
 
 pub fn run(chosen: Action) {
   match chosen {
@@ -48,46 +42,4 @@ fn open(chosen: Dialog) {
 pub fn close_dialog() {
   @dialog = none
   if game.phase is :ready | :paused { Window.focus("fly") }
-}
-
-// A key that's still held mustn't press a button that the focus has moved to. This listens on the
-// document, since a dialog keeps its keys from the page's handlers.
-task ignore_held_keys {
-  document.on_keydown(event => {
-    is_on_a_button = document.active_element?.tag_name == "BUTTON"
-    if event.repeat and event.key is " " | "Enter" and is_on_a_button { event.prevent_default() }
-  }, capture: true)
-}
-
-// What a finger or a pen last went down on, until that becomes a click.
-var touched: Element? = none
-
-// A browser sends a tap's mousedown and click to whatever is there when the finger lifts, though
-// the page may have changed under it. A mouse's clicks and a key's never stray like that.
-task ignore_stray_taps {
-  document.on_pointerdown(event => {
-    @touched = if event.pointer_type == "mouse" { none } else { control_of(event) }
-  }, capture: true)
-
-  document.on_mousedown(event => stop_if_stray(event), capture: true)
-  document.on_click(event => {
-    stop_if_stray(event)
-    @touched = none
-  }, capture: true)
-}
-
-fn stop_if_stray(event: MouseEvent) {
-  is_from_a_key = event.detail == 0
-  if not is_from_a_key
-      and @touched is some(control)
-      and not control.is_same_node(control_of(event)) {
-    event.prevent_default()
-    event.stop_propagation()
-  }
-}
-
-// A button and its icon are one thing to tap.
-fn control_of(event: MouseEvent) -> Element? {
-  target = try event.target?.as<Element>()
-  target.closest("button") else target
 }

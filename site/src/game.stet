@@ -3,6 +3,7 @@ import browser
 import router
 import storage
 import ./bests { Standing }
+import ./grips
 import ./logbook
 import ./rules/attempt { Attempt, Pilot }
 import ./rules/course { weave }
@@ -19,9 +20,6 @@ const longest_frame_ms = 250.0
 
 // A flight stays `down` for a moment, to show where it ended, before it's `reported`.
 pub type Phase = ready | flying | paused | down | reported
-
-// The thread can be held by several things at once, and is pulled until they've all let go.
-pub type Grip = key(Text) | pointer(Int)
 
 pub var attempt = Attempt(Frozen.of(weave(sky_in_address() else logbook.next_to_fly())), :player)
 live course = @attempt.course
@@ -59,16 +57,11 @@ pub live shown_ghost = if @is_ghost_hidden { none } else { @ghost }
 // Frames fall between ticks. To move smoothly, the rider is drawn this fraction of a tick ago.
 pub var lag = 0.0
 
-var grips = Set<Grip>()
-
 pub live is_pulling = match @pilot {
-  :player | :taker => @grips.size > 0
+  :player | :taker => grips.held.size > 0
   :weaver => @attempt.course.pulls.get(@attempt.flight.ticks()) == true
   :recording => @challenge?.is_pulled_after(@attempt.flight) == true
 }
-
-// A tap can be over before the next tick, and should still pull.
-var was_tapped = false
 
 fn sky_in_address() -> SkyNumber? { SkyNumber.of(try router.query("sky")?.to_int()) }
 
@@ -88,7 +81,7 @@ pub fn start_over() {
   @attempt = Attempt(@attempt.course, :player)
   @standing = none
   @ghost = none
-  let_go_of_all()
+  grips.let_go_of_all()
   @lag = 0.0
   @phase = :ready
 }
@@ -113,7 +106,7 @@ pub fn take_the_thread() -> Bool {
   // The carpet is just as it was, and waits with nothing pulling it.
   claim @attempt.flight == old @attempt.flight and @attempt.lanterns == old @attempt.lanterns
   claim if result {
-    @attempt.pilot == :taker and @grips.size == 0 and not @was_tapped
+    @attempt.pilot == :taker and grips.held.size == 0 and not grips.was_tapped
   }
 
   claim if result and old @phase is :flying | :paused { @phase == :paused }
@@ -123,8 +116,8 @@ pub fn take_the_thread() -> Bool {
     @attempt == old @attempt
       and @phase == old @phase
       and @ghost == old @ghost
-      and @grips == old @grips
-      and @was_tapped == old @was_tapped
+      and grips.held == old grips.held
+      and grips.was_tapped == old grips.was_tapped
   }
 
   if not @attempt.take_the_thread() { return false }
@@ -153,71 +146,9 @@ fn call_ghost() {
 
 pub fn toggle_ghost() { @ghost_hidden.set(not @is_ghost_hidden) }
 
-pub fn press_pointer(event: PointerEvent) {
-  // A right or middle click neither pulls the thread nor takes off.
-  claim if event.button != 0 {
-    @grips == old @grips and @was_tapped == old @was_tapped and @phase == old @phase
-  }
-
-  if event.button == 0 { press(:pointer(event.id)) }
-}
-
-// A mouse sends pointerdown only for its first button, and pointerup only for its last. A button
-// that goes down or up in between comes as a move.
-pub fn move_pointer(event: PointerEvent) {
-  mouse = browser.event_of(event.handle)?.as<MouseEvent>() else panic("a move is a mouse event")
-  follow_buttons(:pointer(event.id), event.button, mouse.buttons)
-}
-
-// `changed` is 0 if the main button has just gone down or up. `held` has a bit for each button
-// that's down, and the lowest is the main one's.
-fn follow_buttons(grip: Grip, changed: Int, held: Int) {
-  spec is_pressed = changed == 0 and held % 2 == 1 and held > 1
-
-  // Whatever the other buttons do, the thread is held from the main one's press until its release.
-  claim if held % 2 == 0 { not @grips.has(grip) }
-  claim if is_pressed and old @phase == :flying and @pilot is :player | :taker { @grips.has(grip) }
-  claim if held % 2 == 1 and not is_pressed { @grips == old @grips }
-
-  // Nothing else pulls or takes off, and a key or finger that's pulling goes on doing so.
-  claim if not is_pressed { @was_tapped == old @was_tapped and @phase == old @phase }
-  claim if old @phase == :flying {
-    every other: Grip {
-      other == grip or @grips.has(other) == (old @grips).has(other)
-    }
-  }
-
-  if held % 2 == 0 { let_go(grip) } else if changed == 0 and held > 1 { press(grip) }
-}
-
-pub fn press_key(event: KeyEvent) {
-  event.prevent_default()
-  event.stop_propagation()
-  if not event.repeat { press(:key(event.key)) }
-}
-
-// The press that starts a flight doesn't pull, so it costs no carpet.
-fn press(grip: Grip) {
-  match @phase {
-    :ready | :paused => fly_on()
-    :flying if not @pilot.is_watched() => {
-      @grips.add(grip)
-      @was_tapped = true
-    }
-    :flying | :down | :reported => {}
-  }
-}
-
-pub fn let_go(grip: Grip) { @grips.swap_remove(grip) }
-
-fn let_go_of_all() {
-  @grips = Set<Grip>()
-  @was_tapped = false
-}
-
 pub fn pause() {
   if @phase == :flying { @phase = :paused }
-  let_go_of_all()
+  grips.let_go_of_all()
 }
 
 task fly {
@@ -236,7 +167,7 @@ task fly {
     @lag = if @attempt.flight.ending is none { 1.0 - unspent_ms / tick_ms } else { 0.0 }
   }
 
-  let_go_of_all()
+  grips.let_go_of_all()
   @phase = :down
   if @pilot == :player { logbook.record(@number, @attempt.seal_count()) }
   if @pilot == :player and landing_of(@attempt) is some(landing) {
@@ -257,7 +188,7 @@ fn step_flights() {
   claim if old @attempt.pilot is :player | :taker {
     @attempt.flight == (old @attempt.flight).stepped(
       old @attempt.course.land,
-      old @grips.size > 0 or old @was_tapped,
+      old grips.held.size > 0 or old grips.was_tapped,
     )
   }
 
@@ -269,8 +200,8 @@ fn step_flights() {
         == min(before.flight.ticks() + 1, before.landing.attempt.flight.ticks())
   }
 
-  @attempt.step(@is_pulling or @was_tapped)
-  @was_tapped = false
+  @attempt.step(@is_pulling or grips.was_tapped)
+  grips.forget_tap()
   if edit @ghost is some(racing) { racing.step() }
 }
 

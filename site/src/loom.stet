@@ -1,6 +1,7 @@
 // The strip under the sky, with the pattern, the gauges and the button that pulls the thread.
 import browser
 import ./game
+import ./input
 import ./motion
 import ./paint/pen { fresh_sheet }
 import ./paint/rug
@@ -28,17 +29,12 @@ pub view Loom() {
   </section>
 }
 
-// The handler for moves also makes the button hear a release that happens outside it.
 view PullButton() {
   <button
+    id="pull"
     class="pull primary"
     class.held={game.is_pulling}
-    on.pointerdown={game.press_pointer(event)}
-    on.pointermove={game.move_pointer(event)}
-    on.pointerup={game.let_go(:pointer(event.id))}
-    on.pointercancel={game.let_go(:pointer(event.id))}
-    on.contextmenu.prevent={}
-    on.keydown={if event.key is " " | "Enter" { game.press_key(event) }}
+    on.mount={input.hold_thread_by(element)}
   >
     "Hold to pull"
   </button>

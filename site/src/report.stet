@@ -2,8 +2,8 @@
 import browser
 import icons { Icon }
 import widgets/dialog
-import ./controls
 import ./game
+import ./input
 import ./paint/dyes { dye_of, ghost_blue }
 import ./paint/map
 import ./paint/pen { fresh_sheet }
@@ -22,7 +22,7 @@ pub view Report(ending: Ending) {
     class="report"
     aria-label="Landing report"
     on.close={game.start_over()}
-    on.keydown={controls.press_shortcut(event)}
+    on.keydown={input.press_shortcut(event)}
   >
     <hgroup>
       <p class="eyebrow">"Landing report · {game.sky.name}"</p>

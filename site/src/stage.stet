@@ -2,6 +2,7 @@
 import browser
 import ./controls
 import ./game
+import ./input
 import ./motion
 import ./paint/map
 import ./paint/pen { fresh_sheet }
@@ -21,12 +22,10 @@ pub view Stage() {
           "The carpet, the ghost and the sky ahead"
         }
       }
-      on.mount={await paint_sky(element)}
-      on.pointerdown={game.press_pointer(event)}
-      on.pointermove={game.move_pointer(event)}
-      on.pointerup={game.let_go(:pointer(event.id))}
-      on.pointercancel={game.let_go(:pointer(event.id))}
-      on.contextmenu.prevent={}
+      on.mount={
+        input.hold_thread_by(element)
+        await paint_sky(element)
+      }
     ></canvas>
     <canvas
       class="progress"
