@@ -1,5 +1,6 @@
 import icons { Icon }
 import widgets/tooltips
+import ./address
 import ./atlas { Atlas }
 import ./bests
 import ./controls { Action }
@@ -9,6 +10,7 @@ import ./input
 import ./logbook
 import ./loom { Loom }
 import ./report { Report }
+import ./rival
 import ./rules/landing { Landing }
 import ./sound
 import ./stage { Stage }
@@ -27,8 +29,8 @@ claim before bests.offer(landing) {
 
 // A friend is only ever sent a flight that was the player's from take-off. Apart from a best, no
 // other flight is even written down.
-claim before game.link_to(landing) { landing.attempt.pilot == :player }
-claim never uses Landing.code except [game.link_to, bests.offer]
+claim before address.link_to(landing) { landing.attempt.pilot == :player }
+claim never uses Landing.code except [address.link_to, bests.offer]
 
 view Page() {
   <main class="dark" on.keydown={input.press_key(event)} on.keyup={input.release_key(event)}>
@@ -54,8 +56,8 @@ view Toolbar() {
     <Tool does={:start_over} label="Start over" icon={icons.rotate_ccw}/>
     <Tool
       does={:ghost}
-      label={if game.is_ghost_hidden { "Show the ghost" } else { "Hide the ghost" }}
-      icon={if game.is_ghost_hidden { icons.eye_off } else { icons.ghost }}
+      label={if rival.is_hidden { "Show the ghost" } else { "Hide the ghost" }}
+      icon={if rival.is_hidden { icons.eye_off } else { icons.ghost }}
     />
     <Tool
       does={:mute}

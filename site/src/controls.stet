@@ -1,6 +1,7 @@
 // What the toolbar's buttons and the shortcut keys do, and which dialog they've opened.
 import widgets/shortcuts
 import ./game
+import ./rival
 import ./sound
 
 pub type Action = pause | start_over | take_the_thread | skies | ghost | mute | help
@@ -27,7 +28,7 @@ pub fn run(chosen: Action) {
     }
     :take_the_thread => if game.take_the_thread() { Window.focus("fly") }
     :skies => open(:atlas)
-    :ghost => game.toggle_ghost()
+    :ghost => rival.toggle()
     :mute => sound.toggle()
     :help => open(:help)
   }

@@ -1,15 +1,13 @@
 // The state of the game that's being played, and the clock that drives it.
-import browser
-import router
-import storage
+import ./address
 import ./bests { Standing }
 import ./grips
 import ./logbook
+import ./rival
 import ./rules/attempt { Attempt, Pilot }
 import ./rules/course { weave }
-import ./rules/ghost { Ghost, ghost_after }
 import ./rules/glider { ticks_per_second }
-import ./rules/landing { Landing, landing_from, landing_of }
+import ./rules/landing { landing_of }
 import ./rules/skies { SkyNumber, sky_of }
 import ./sound
 
@@ -21,7 +19,7 @@ const longest_frame_ms = 250.0
 // A flight stays `down` for a moment, to show where it ended, before it's `reported`.
 pub type Phase = ready | flying | paused | down | reported
 
-pub var attempt = Attempt(Frozen.of(weave(sky_in_address() else logbook.next_to_fly())), :player)
+pub var attempt = Attempt(Frozen.of(weave(address.sky() else logbook.next_to_fly())), :player)
 live course = @attempt.course
 pub live number = @attempt.course.sky
 pub live sky = sky_of(@number)
@@ -29,30 +27,11 @@ pub live pilot = @attempt.pilot
 pub var phase = Phase.ready
 
 pub live best = bests.best_on(@course)
-
-// What the address says of a challenge, until a sky is chosen. None of it can be trusted.
-data Invitation { sky: SkyNumber?, code: Text }
-
-var invitation = router.query("challenge").map(code => Invitation { sky: sky_in_address(), code })
-
-pub live challenge = match @invitation {
-  some(invited) if invited.sky == @number => landing_from(invited.code, @course)
-  else => none
-}
-
-pub live is_challenge_unusable = @invitation is not none and @challenge is none
-
-live rival = if @challenge is none { @best } else { @challenge }
+pub live challenge = address.challenge_on(@course)
+pub live is_challenge_unusable = address.has_invitation and @challenge is none
 
 // It's none until the player has landed this attempt.
 pub var standing: Standing? = none
-
-// It's chosen as the player gets the thread, so the report still has it after a new best.
-var ghost: Ghost? = none
-
-live ghost_hidden = storage.slot("ghost_hidden", false)
-pub live is_ghost_hidden = @ghost_hidden.value
-pub live shown_ghost = if @is_ghost_hidden { none } else { @ghost }
 
 // Frames fall between ticks. To move smoothly, the rider is drawn this fraction of a tick ago.
 pub var lag = 0.0
@@ -63,24 +42,16 @@ pub live is_pulling = match @pilot {
   :recording => @challenge?.is_pulled_after(@attempt.flight) == true
 }
 
-fn sky_in_address() -> SkyNumber? { SkyNumber.of(try router.query("sky")?.to_int()) }
-
-pub fn link_to(landing: Landing) -> Text {
-  page = "{window.origin}{window.location.pathname}"
-  "{page}?sky={landing.attempt.course.sky}&challenge={landing.code()}"
-}
-
 pub fn choose(chosen: SkyNumber) {
-  @invitation = none
   @attempt = Attempt(Frozen.of(weave(chosen)), :player)
   start_over()
-  router.replace("?sky={chosen}")
+  address.show(chosen)
 }
 
 pub fn start_over() {
   @attempt = Attempt(@attempt.course, :player)
   @standing = none
-  @ghost = none
+  rival.leave()
   grips.let_go_of_all()
   @lag = 0.0
   @phase = :ready
@@ -115,7 +86,7 @@ pub fn take_the_thread() -> Bool {
   claim if not result {
     @attempt == old @attempt
       and @phase == old @phase
-      and @ghost == old @ghost
+      and rival.ghost == old rival.ghost
       and grips.held == old grips.held
       and grips.was_tapped == old grips.was_tapped
   }
@@ -135,16 +106,14 @@ pub fn fly_on() {
 fn call_ghost() {
   // Whatever was sent or saved, it's a landing on the course that's being flown. It's as far along
   // as if it had taken off with this attempt.
-  claim if @ghost is some(called) {
+  claim if rival.ghost is some(called) {
     called.landing.attempt.course == @attempt.course
       and called.flight.ticks()
         == min(@attempt.flight.ticks(), called.landing.attempt.flight.ticks())
   }
 
-  @ghost = @rival.map(landing => ghost_after(landing, @attempt.flight.ticks()))
+  rival.join(if @challenge is none { @best } else { @challenge }, @attempt.flight.ticks())
 }
-
-pub fn toggle_ghost() { @ghost_hidden.set(not @is_ghost_hidden) }
 
 pub fn pause() {
   if @phase == :flying { @phase = :paused }
@@ -193,8 +162,8 @@ fn step_flights() {
   }
 
   // The ghost flies one tick for each of the player's, until it has landed.
-  claim if old @ghost is some(before) {
-    @ghost is some(after)
+  claim if old rival.ghost is some(before) {
+    rival.ghost is some(after)
       and after.landing == before.landing
       and after.flight.ticks()
         == min(before.flight.ticks() + 1, before.landing.attempt.flight.ticks())
@@ -202,7 +171,7 @@ fn step_flights() {
 
   @attempt.step(@is_pulling or grips.was_tapped)
   grips.forget_tap()
-  if edit @ghost is some(racing) { racing.step() }
+  rival.step()
 }
 
 task report_after_a_moment {

@@ -2,12 +2,14 @@
 import browser
 import icons { Icon }
 import widgets/dialog
+import ./address
 import ./game
 import ./input
 import ./paint/dyes { dye_of, ghost_blue }
 import ./paint/map
 import ./paint/pen { fresh_sheet }
 import ./paint/rug
+import ./rival
 import ./rules/attempt { Attempt, Seal }
 import ./rules/carpet { Motif }
 import ./rules/landing { OwnLanding, landing_of, verdict }
@@ -64,19 +66,19 @@ view Invite(landing: OwnLanding) {
   action invite() {
     restart if running
 
-    address = game.link_to(landing)
-    @link = address
-    @status = if await Clipboard.write(address) { "Copied" } else { "Copy this link" }
+    made = address.link_to(landing)
+    @link = made
+    @status = if await Clipboard.write(made) { "Copied" } else { "Copy this link" }
   }
 
-  if @link is some(address) {
+  if @link is some(link) {
     <div class="invitation">
       <span role="status">{@status}</span>
       <input
         id="link"
         aria-label="Challenge link"
         readonly
-        value={address}
+        value={link}
         on.click={document.element("input#link").select()}
       />
     </div>
@@ -126,13 +128,13 @@ view Route() {
         }
       }
       <span class="weavers">"the weaver's route"</span>
-      if game.shown_ghost is not none {
+      if rival.shown_ghost is not none {
         <span class="ghosts" style.border-color={ghost_blue}>"the ghost's route"</span>
       }
     </figcaption>
     // The map is painted once, so it needs a new canvas when the ghost is hidden or shown.
     <canvas
-      key={game.is_ghost_hidden}
+      key={rival.is_hidden}
       class="route"
       role="img"
       aria-label="A map of the route flown"
@@ -147,7 +149,7 @@ fn paint(canvas: HTMLCanvasElement, figure: Figure) {
     sheet = fresh_sheet(canvas) else continue
     match figure {
       :scrap => rug.draw_scrap(sheet, game.attempt.flight.carpet)
-      :route => map.draw_report(sheet, game.attempt, game.shown_ghost)
+      :route => map.draw_report(sheet, game.attempt, rival.shown_ghost)
     }
 
     await Window.wait_for(["resize"])

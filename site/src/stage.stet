@@ -8,6 +8,7 @@ import ./paint/map
 import ./paint/pen { fresh_sheet }
 import ./paint/scene
 import ./paint/shot { hour_of }
+import ./rival
 import ./words
 
 pub view Stage() {
@@ -16,7 +17,7 @@ pub view Stage() {
       class="sky"
       role="img"
       aria-label={
-        if game.shown_ghost is none {
+        if rival.shown_ghost is none {
           "The carpet and the sky ahead"
         } else {
           "The carpet, the ghost and the sky ahead"
@@ -49,7 +50,7 @@ fn paint_sky(canvas: HTMLCanvasElement) {
     scene.draw(
       sheet,
       game.attempt,
-      game.shown_ghost,
+      rival.shown_ghost,
       hour_of(game.number),
       game.is_pulling,
       seconds,
@@ -62,7 +63,7 @@ fn paint_progress(canvas: HTMLCanvasElement) {
   loop {
     _ = await Window.next_frame()
     sheet = fresh_sheet(canvas) else continue
-    map.draw_progress(sheet, game.attempt, game.shown_ghost)
+    map.draw_progress(sheet, game.attempt, rival.shown_ghost)
   }
 }
 
