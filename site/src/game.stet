@@ -1,20 +1,15 @@
-// The state of the game that's being played, and the clock that drives it.
+// The attempt that's being flown, and how it goes from its briefing to its report.
 import ./address
-import ./bests { Standing }
+import ./bests
+import ./clock
 import ./grips
 import ./logbook
+import ./results
 import ./rival
 import ./rules/attempt { Attempt, Pilot }
 import ./rules/course { weave }
-import ./rules/glider { ticks_per_second }
-import ./rules/landing { landing_of }
 import ./rules/skies { SkyNumber, sky_of }
 import ./sound
-
-const tick_ms = 1000.0 / F64(ticks_per_second)
-
-// After a longer stall than this, the flight loses time and doesn't jump ahead.
-const longest_frame_ms = 250.0
 
 // A flight stays `down` for a moment, to show where it ended, before it's `reported`.
 pub type Phase = ready | flying | paused | down | reported
@@ -30,12 +25,6 @@ pub live best = bests.best_on(@course)
 pub live challenge = address.challenge_on(@course)
 pub live is_challenge_unusable = address.has_invitation and @challenge is none
 
-// It's none until the player has landed this attempt.
-pub var standing: Standing? = none
-
-// Frames fall between ticks. To move smoothly, the rider is drawn this fraction of a tick ago.
-pub var lag = 0.0
-
 pub live is_pulling = match @pilot {
   :player | :taker => grips.held.size > 0
   :weaver => @attempt.course.pulls.get(@attempt.flight.ticks()) == true
@@ -50,10 +39,10 @@ pub fn choose(chosen: SkyNumber) {
 
 pub fn start_over() {
   @attempt = Attempt(@attempt.course, :player)
-  @standing = none
+  results.clear()
   rival.leave()
   grips.let_go_of_all()
-  @lag = 0.0
+  clock.reset()
   @phase = :ready
 }
 
@@ -123,25 +112,10 @@ pub fn pause() {
 task fly {
   run while @phase == :flying
 
-  var last_frame = await Window.next_frame(), unspent_ms = 0.0
-  while @attempt.flight.ending is none {
-    now = await Window.next_frame()
-    unspent_ms += min(now - last_frame, longest_frame_ms)
-    last_frame = now
-    while unspent_ms >= tick_ms and @attempt.flight.ending is none {
-      unspent_ms -= tick_ms
-      tick()
-    }
-
-    @lag = if @attempt.flight.ending is none { 1.0 - unspent_ms / tick_ms } else { 0.0 }
-  }
-
+  await clock.run_while(() => @attempt.flight.ending is none, tick)
   grips.let_go_of_all()
   @phase = :down
-  if @pilot == :player { logbook.record(@number, @attempt.seal_count()) }
-  if @pilot == :player and landing_of(@attempt) is some(landing) {
-    @standing = bests.offer(landing)
-  }
+  results.save(@attempt)
 }
 
 fn tick() {

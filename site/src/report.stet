@@ -9,6 +9,7 @@ import ./paint/dyes { dye_of, ghost_blue }
 import ./paint/map
 import ./paint/pen { fresh_sheet }
 import ./paint/rug
+import ./results
 import ./rival
 import ./rules/attempt { Attempt, Seal }
 import ./rules/carpet { Motif }
@@ -36,7 +37,7 @@ pub view Report(ending: Ending) {
           " {words.challenge(challenge.score())}"
         </p>
       }
-      if game.standing is some(standing) { <p class="standing">{words.standing(standing)}</p> }
+      if results.standing is some(standing) { <p class="standing">{words.standing(standing)}</p> }
       if game.pilot == :taker and ending == :landed {
         <p class="standing">{words.not_kept(game.best?.score())}</p>
       }

@@ -1,5 +1,6 @@
 // The sky, and what's laid over it.
 import browser
+import ./clock
 import ./controls
 import ./game
 import ./input
@@ -54,7 +55,7 @@ fn paint_sky(canvas: HTMLCanvasElement) {
       hour_of(game.number),
       game.is_pulling,
       seconds,
-      game.lag,
+      clock.lag,
     )
   }
 }
