@@ -2,7 +2,7 @@
 import browser
 import router
 import ./rules/course { Course }
-import ./rules/landing { Landing, landing_from }
+import ./rules/landing { Landing, OwnLanding, landing_from }
 import ./rules/skies { SkyNumber }
 
 pub fn sky() -> SkyNumber? { SkyNumber.of(try router.query("sky")?.to_int()) }
@@ -28,7 +28,7 @@ pub fn show(chosen: SkyNumber) {
   router.replace("?sky={chosen}")
 }
 
-pub fn link_to(landing: Landing) -> Text {
+pub fn link_to(landing: OwnLanding) -> Text {
   page = "{window.origin}{window.location.pathname}"
   "{page}?sky={landing.attempt.course.sky}&challenge={landing.code()}"
 }

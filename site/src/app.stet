@@ -17,19 +17,19 @@ import ./stage { Stage }
 
 // The logbook is only ever told what the player's own flight has earned, in the sky that it flew.
 claim before logbook.record(sky, seals) {
-  game.attempt.pilot == :player
+  game.attempt.pilot == :player(:from_take_off)
     and sky == game.attempt.course.sky
     and seals == game.attempt.seal_count()
 }
 
 // Nor is any flight offered as a best but the one that the player has just flown.
 claim before bests.offer(landing) {
-  game.attempt.pilot == :player and landing.attempt == game.attempt
+  game.attempt.pilot == :player(:from_take_off) and landing.attempt == game.attempt
 }
 
 // A friend is only ever sent a flight that was the player's from take-off. Apart from a best, no
 // other flight is even written down.
-claim before address.link_to(landing) { landing.attempt.pilot == :player }
+claim before address.link_to(landing) { landing.attempt.pilot == :player(:from_take_off) }
 claim never uses Landing.code except [address.link_to, bests.offer]
 
 view Page() {

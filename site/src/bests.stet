@@ -4,11 +4,12 @@ import json { Json }
 import storage
 import ./rules/carpet { most_knots }
 import ./rules/course { Course }
-import ./rules/landing { Landing, landing_from }
+import ./rules/landing { Landing, OwnLanding, landing_from }
 import ./rules/score { Score }
 
-// What became of a landing: it's the new best, or else the best with this score stands.
-pub type Standing = new_best | behind(Score)
+// How a landing stands. The player's own is the new best, or else is behind the best with this
+// score. Any other is practice, which leaves this best as it is, if there is one.
+pub type Standing = new_best | behind(Score) | practice(best: Score?)
 
 data Bests { codes: Map<Int, Text> = Map() }
 Bests is Json  // A slot asks for this, though it's saved as lines.
@@ -17,7 +18,7 @@ fn Bests.on(self, course: Frozen<Course>) -> Landing? {
   landing_from(try @codes.get(course.sky), course)
 }
 
-fn Bests.offer(edit self, landing: Landing) -> Standing {
+fn Bests.offer(edit self, landing: OwnLanding) -> Standing {
   spec sky = landing.attempt.course.sky
   spec best = (old self).on(landing.attempt.course)
   claim result == match best {
@@ -71,4 +72,4 @@ live saved = storage.slot("bests", Bests {}, from_text: from_lines, to_text: to_
 // This flies the kept flight again, so it's none if that's damaged or no longer lands.
 pub fn best_on(course: Frozen<Course>) -> Landing? { @saved.value.on(course) }
 
-pub fn offer(landing: Landing) -> Standing { @saved.change(it => it.offer(landing)) }
+pub fn offer(landing: OwnLanding) -> Standing { @saved.change(it => it.offer(landing)) }

@@ -14,7 +14,7 @@ import ./sound
 // A flight stays `down` for a moment, to show where it ended, before it's `reported`.
 pub type Phase = ready | flying | paused | down | reported
 
-pub var attempt = Attempt(Frozen.of(weave(address.sky() else logbook.next_to_fly())), :player)
+pub var attempt = attempt_in(address.sky() else logbook.next_to_fly())
 live course = @attempt.course
 pub live number = @attempt.course.sky
 pub live sky = sky_of(@number)
@@ -26,20 +26,23 @@ pub live challenge = address.challenge_on(@course)
 pub live is_challenge_unusable = address.has_invitation and @challenge is none
 
 pub live is_pulling = match @pilot {
-  :player | :taker => grips.held.size > 0
+  :player(_) => grips.held.size > 0
   :weaver => @attempt.course.pulls.get(@attempt.flight.ticks()) == true
   :recording => @challenge?.is_pulled_after(@attempt.flight) == true
 }
 
+fn attempt_in(chosen: SkyNumber) -> Attempt {
+  Attempt(Frozen.of(weave(chosen)), :player(:from_take_off))
+}
+
 pub fn choose(chosen: SkyNumber) {
-  @attempt = Attempt(Frozen.of(weave(chosen)), :player)
+  @attempt = attempt_in(chosen)
   start_over()
   address.show(chosen)
 }
 
 pub fn start_over() {
-  @attempt = Attempt(@attempt.course, :player)
-  results.clear()
+  @attempt = Attempt(@attempt.course, :player(:from_take_off))
   rival.leave()
   grips.let_go_of_all()
   clock.reset()
@@ -66,7 +69,7 @@ pub fn take_the_thread() -> Bool {
   // The carpet is just as it was, and waits with nothing pulling it.
   claim @attempt.flight == old @attempt.flight and @attempt.lanterns == old @attempt.lanterns
   claim if result {
-    @attempt.pilot == :taker and grips.held.size == 0 and not grips.was_tapped
+    @attempt.pilot == :player(:partway) and grips.held.size == 0 and not grips.was_tapped
   }
 
   claim if result and old @phase is :flying | :paused { @phase == :paused }
@@ -88,7 +91,7 @@ pub fn take_the_thread() -> Bool {
 
 pub fn fly_on() {
   sound.wake()
-  if @phase == :ready and @pilot == :player { call_ghost() }
+  if @phase == :ready and not @pilot.is_watched() { call_ghost() }
   if @phase is :ready | :paused { @phase = :flying }
 }
 
@@ -128,7 +131,7 @@ fn tick() {
 
 fn step_flights() {
   // The player's flight follows from the player's own presses, whatever ghost there is.
-  claim if old @attempt.pilot is :player | :taker {
+  claim if old @attempt.pilot is :player(_) {
     @attempt.flight == (old @attempt.flight).stepped(
       old @attempt.course.land,
       old grips.held.size > 0 or old grips.was_tapped,

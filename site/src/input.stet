@@ -24,7 +24,7 @@ fn is_for_the_thread(key: Str) -> Bool {
   focused = document.active_element
   if focused?.id == "pull" { return key is " " | "Enter" }
   is_in_the_air = not game.pilot.is_watched() and game.phase is :flying | :down
-  is_resuming = game.pilot == :taker and focused?.id == "fly"
+  is_resuming = game.pilot == :player(:partway) and focused?.id == "fly"
   key == " " and (is_in_the_air or is_resuming or focused?.tag_name != "BUTTON")
 }
 
@@ -98,7 +98,7 @@ fn follow_buttons(grip: Grip, changed: Int, held: Int) {
 
   // Whatever the other buttons do, the thread is held from the main one's press until its release.
   claim if held % 2 == 0 { not grips.held.has(grip) }
-  claim if is_pressed and old game.phase == :flying and game.pilot is :player | :taker {
+  claim if is_pressed and old game.phase == :flying and game.pilot is :player(_) {
     grips.held.has(grip)
   }
 

@@ -13,7 +13,7 @@ import ./results
 import ./rival
 import ./rules/attempt { Attempt, Seal }
 import ./rules/carpet { Motif }
-import ./rules/landing { OwnLanding, landing_of, verdict }
+import ./rules/landing { OwnLanding, own_landing_of, verdict }
 import ./rules/landscape { Ending }
 import ./rules/skies { sky_count }
 import ./words
@@ -37,16 +37,15 @@ pub view Report(ending: Ending) {
           " {words.challenge(challenge.score())}"
         </p>
       }
-      if results.standing is some(standing) { <p class="standing">{words.standing(standing)}</p> }
-      if game.pilot == :taker and ending == :landed {
-        <p class="standing">{words.not_kept(game.best?.score())}</p>
+      if results.standing(game.attempt, game.best) is some(standing) {
+        <p class="standing">{words.standing(standing)}</p>
       }
     </hgroup>
     <Seals attempt={game.attempt}/>
     <div class="figures"><Scrap/><Route/></div>
     <footer>
-      if landing_of(game.attempt) is some(landing) {
-        if OwnLanding.of(landing) is some(own) { <Invite landing={own}/> }
+      if own_landing_of(game.attempt) is some(landing) { <Invite landing={landing}/> }
+      if ending == :landed {
         <button on.click={game.start_over()}>"Fly again"</button>
         <button class="primary" autofocus on.click={game.choose(game.number % sky_count + 1)}>
           "Next sky"

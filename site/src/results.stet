@@ -2,15 +2,19 @@
 import ./bests { Standing }
 import ./logbook
 import ./rules/attempt { Attempt }
-import ./rules/landing { landing_of }
+import ./rules/landing { Landing, own_landing_of }
+import ./rules/landscape { Ending }
 
-// It's none until the player has landed this attempt.
-pub var standing: Standing? = none
+// How the player's latest own landing stood when it was offered as a best.
+var offered: Standing? = none
 
 pub fn save(attempt: Attempt) {
-  if attempt.pilot != :player { return }
-  logbook.record(attempt.course.sky, attempt.seal_count())
-  if landing_of(attempt) is some(landing) { @standing = bests.offer(landing) }
+  if attempt.is_own() { logbook.record(attempt.course.sky, attempt.seal_count()) }
+  if own_landing_of(attempt) is some(landing) { @offered = bests.offer(landing) }
 }
 
-pub fn clear() { @standing = none }
+// How the attempt that has just ended stands, given its sky's best. It's none for a crash.
+pub fn standing(attempt: Attempt, best: Landing?) -> Standing? {
+  if attempt.flight.ending != Ending.landed { return none }
+  if attempt.is_own() { @offered } else { :practice(best?.score()) }
+}

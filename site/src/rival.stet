@@ -13,7 +13,9 @@ pub live shown_ghost = if @is_hidden { none } else { @ghost }
 pub fn toggle() { @hidden.set(not @is_hidden) }
 
 // Makes a ghost of this landing, beside a flight that's this many ticks old.
-pub fn join(landing: Landing?, ticks: Int) { @ghost = landing.map(raced => ghost_after(raced, ticks)) }
+pub fn join(landing: Landing?, ticks: Int) {
+  @ghost = landing.map(raced => ghost_after(raced, ticks))
+}
 
 pub fn leave() { @ghost = none }
 

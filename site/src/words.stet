@@ -73,15 +73,14 @@ pub fn result_of(score: Score) -> Text {
 
 pub fn your_best(score: Score) -> Text { "Your best: {result_of(score)}" }
 
-pub table standing(place: Standing) -> Text {
-  :new_best     => "New best"
-  :behind(best) => your_best(best)
-}
-
-// This takes the place of a standing, for a landing whose thread was taken partway.
-pub fn not_kept(best: Score?) -> Text {
-  notice = "You took the thread, so this isn't saved."
-  if best is some(score) { "{notice} {your_best(score)}" } else { notice }
+pub fn standing(place: Standing) -> Text {
+  not_saved = "You took the thread, so this isn't saved."
+  match place {
+    :new_best => "New best"
+    :behind(best) => your_best(best)
+    :practice(some(best)) => "{not_saved} {your_best(best)}"
+    :practice(none) => not_saved
+  }
 }
 
 pub fn challenge(score: Score) -> Text { "The challenge: {result_of(score)}" }

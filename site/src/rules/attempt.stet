@@ -30,14 +30,12 @@ pub table Seal | title: Str {
   thrift       | "Keep as much as the weaver"
 }
 
-// A `recording` is a flight that was kept or sent, being flown again. A `taker` is the player, in a
-// flight that they began by watching.
-pub type Pilot = player | weaver | recording | taker
+// The player has the thread from take-off, or takes it partway through a flight that they were
+// watching. A `recording` is a flight that was kept or sent, being flown again.
+pub type Pilot = player(Joined) | weaver | recording
+pub type Joined = from_take_off | partway
 
-pub table Pilot.is_watched(self) -> Bool {
-  :weaver or :recording => true
-  :player or :taker     => false
-}
+pub fn Pilot.is_watched(self) -> Bool { self is not :player(_) }
 
 pub type Attempt {
   pub readonly pilot: Pilot,
@@ -57,7 +55,7 @@ pub type Attempt {
   // Only a watched flight changes hands, so the thread is never taken from the player, and a flight
   // that someone else began never passes for the player's own.
   claim every method {
-    @pilot == old @pilot or ((old @pilot).is_watched() and @pilot == :taker)
+    @pilot == old @pilot or ((old @pilot).is_watched() and @pilot == :player(:partway))
   }
   // Whoever pulls just as the weaver did lands.
   claim if @pulls == @course.pulls { @flight.ending == Ending.landed }
@@ -102,15 +100,19 @@ pub fn Attempt.step(edit self, is_pulling: Bool) {
 // Hands a watched flight to the player. Returns false if it's theirs already, or is over.
 pub fn Attempt.take_the_thread(edit self) -> Bool {
   claim result == (old @pilot is :weaver | :recording and old @flight.ending is none)
-  claim @pilot == (if result { Pilot.taker } else { old @pilot })
+  claim @pilot == (if result { Pilot.player(:partway) } else { old @pilot })
 
   // Nothing changes but who's flying.
   claim identical(self, Attempt { ..old self, pilot: @pilot })
 
   if not @pilot.is_watched() or @flight.ending is not none { return false }
-  @pilot = :taker
+  @pilot = :player(:partway)
   true
 }
+
+// Only the player's own attempt counts, for seals, as a best or in a challenge. One that they took
+// over partway is practice.
+pub fn Attempt.is_own(self) -> Bool { @pilot == :player(:from_take_off) }
 
 pub fn Attempt.lanterns_lit(self) -> Int { @lanterns.count(lantern => lantern.lit_at is not none) }
 
@@ -162,4 +164,4 @@ pub proof fn Attempt.earns_the_same_as(self, other: Attempt) {
 }
 
 // A claim about the page's attempt needs to be shown that there can be one.
-pub spec fn first_attempt() -> Attempt { Attempt(Frozen.of(weave(1)), :player) }
+pub spec fn first_attempt() -> Attempt { Attempt(Frozen.of(weave(1)), :player(:from_take_off)) }

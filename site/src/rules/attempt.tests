@@ -40,7 +40,7 @@ test "the lesson about isles stops a carpet that spends its birds before the fir
 }
 
 test "the lanterns divide the way to the garden into nine even stretches" (number: SkyNumber) {
-  attempt = Attempt(Frozen.of(weave(number)), :player)
+  attempt = Attempt(Frozen.of(weave(number)), :player(:from_take_off))
   garden = attempt.course.land.garden
   stops = [0] + attempt.lanterns.map(lantern => lantern.x) + [garden]
   for stop in 1..stops.size {
@@ -66,14 +66,16 @@ test "a flight that's taken over goes on as one with the same pulls from take-of
   expect taken.take_the_thread()
   while taken.flight.ending is none { taken.step(pulls.get(taken.flight.ticks()) == true) }
   own = attempted(1, pulls)
-  expect taken.flight == own.flight and taken.lanterns == own.lanterns and taken.pilot == :taker
+  expect taken.flight == own.flight
+    and taken.lanterns == own.lanterns
+    and taken.pilot == :player(:partway)
 }
 
 test "the thread can be taken until the watched flight touches down, and only once" {
   last = weave(1).weavers_flight.ticks()
   var airborne = watched_for(each(0, last - 1)), down = watched_for(last)
-  var own = Attempt(down.course, :player)
+  var own = Attempt(down.course, :player(:from_take_off))
   expect airborne.take_the_thread() and not airborne.take_the_thread()
   expect not down.take_the_thread() and down.pilot == :weaver
-  expect not own.take_the_thread() and own.pilot == :player
+  expect not own.take_the_thread() and own.pilot == :player(:from_take_off)
 }

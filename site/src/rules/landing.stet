@@ -19,8 +19,10 @@ pub fn landing_of(attempt: Attempt) -> Landing? {
   Landing { attempt: Frozen.of(attempt) }
 }
 
-// A landing that was the player's from take-off.
-pub type OwnLanding = Landing where it.attempt.pilot == :player
+// A landing that counts. No other can become a best, be sent in a link, or win or tie a challenge.
+pub type OwnLanding = Landing where it.attempt.is_own()
+
+pub fn own_landing_of(attempt: Attempt) -> OwnLanding? { OwnLanding.of(try landing_of(attempt)) }
 
 pub fn Landing.score(self) -> Score {
   claim result.seals == @attempt.seal_count() and result.ticks == @attempt.flight.route.size
@@ -151,17 +153,17 @@ pub type Verdict = won | tied | lost | practice
 // How an attempt that's over did against a challenge.
 pub fn verdict(attempt: Attempt, challenge: Landing) -> Verdict {
   // Nobody wins or ties with a flight that someone else began.
-  claim if result is :won | :tied { attempt.pilot == :player }
+  claim if result is :won | :tied { attempt.pilot == :player(:from_take_off) }
   claim match landing_of(attempt) {
-    some(_) if attempt.pilot != :player => result == :practice
+    some(_) if attempt.pilot != :player(:from_take_off) => result == :practice
     some(landing) => (result == :won) == landing.score().beats(challenge.score())
       and (result == :tied) == (landing.score() == challenge.score())
       and (result == :lost) == challenge.score().beats(landing.score())
     none => result == :lost
   }
 
-  score = landing_of(attempt)?.score() else return :lost
-  if attempt.pilot != :player { return :practice }
+  if attempt.flight.ending != Ending.landed { return :lost }
+  score = own_landing_of(attempt)?.score() else return :practice
   if score == challenge.score() { return :tied }
   if score.beats(challenge.score()) { :won } else { :lost }
 }

@@ -16,7 +16,7 @@ pub fn flats(garden: Int, features: [Feature] = []) -> Landscape {
 
 // After the last of `pulls`, it glides to the end.
 pub fn attempted(number: SkyNumber, pulls: [Bool]) -> Attempt {
-  var attempt = Attempt(Frozen.of(weave(number)), :player)
+  var attempt = Attempt(Frozen.of(weave(number)), :player(:from_take_off))
   while attempt.flight.ending is none { attempt.step(pulls.get(attempt.flight.ticks()) == true) }
   attempt
 }
