@@ -16,7 +16,7 @@ pub view Atlas(on.close) {
   live landed = logbook.landed()
   live wild_skies = @landed
     .filter(number => number > lessons.size)
-    .map(number => WildSky { number, name: sky_of(number).name, seals: logbook.best(number) })
+    .map(number => WildSky { number, name: sky_of(number).name, seals: logbook.seals_in(number) })
 
   fn choose(number: SkyNumber) {
     game.choose(number)
@@ -27,7 +27,7 @@ pub view Atlas(on.close) {
     <hgroup>
       <h2>"Choose a sky"</h2>
       <p class="total">
-        "{@landed.sum(sky => logbook.best(sky)).with_noun("seal", "seals")} in all"
+        "{@landed.sum(sky => logbook.seals_in(sky)).with_noun("seal", "seals")} in all"
       </p>
     </hgroup>
     <div class="skies">
@@ -52,7 +52,7 @@ pub view Atlas(on.close) {
 
 view SkyCard(number: SkyNumber, on.choose) {
   live hour = hour_of(number)
-  live seals = logbook.best(number)
+  live seals = logbook.seals_in(number)
 
   <button
     class="plain sky-card"

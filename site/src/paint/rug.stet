@@ -46,7 +46,7 @@ fn draw_warp(pen: Pen, length: F64) {
   }
 }
 
-// The knots that have gone leave a ghost, to show what the carpet was.
+// The knots that have gone are drawn faintly, to show what the carpet was.
 fn draw_knots(pen: Pen, carpet: Carpet) {
   for knot, motif in carpet.knots {
     place = place_of(knot)

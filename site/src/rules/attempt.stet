@@ -49,7 +49,7 @@ pub type Attempt {
   claim @flight.carpet.knots == @course.knots
   // So is the landscape, and the rules are those that it was verified by.
   claim @flight == flown(@course.land, @course.knots, @pulls)
-  claim @flight.is_over(@course.land)
+  claim @flight.fits(@course.land)
   claim can_be_flown(@course.land, @course.knots, @pulls)
   claim every method { @course == old @course }
   // Only a watched flight changes hands, so the thread is never taken from the player, and a flight

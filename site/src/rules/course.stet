@@ -25,7 +25,7 @@ pub type Course {
   claim @weavers_flight.carpet.knots == @knots
   claim @weavers_flight.ending == Ending.landed
   // Each of her ticks ended in open air, until the one that set her down on the garden.
-  claim @weavers_flight.is_over(@land) and @weavers_flight.glider.x >= @land.garden
+  claim @weavers_flight.fits(@land) and @weavers_flight.glider.x >= @land.garden
 
 // Flies the draft by the same rules as a player's flight, and accepts it only if it lands.
 pub fn verified(sky: SkyNumber, land: Landscape, draft: Draft) -> Course? {

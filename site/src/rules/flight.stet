@@ -63,7 +63,7 @@ pub fn Flight.is_undoing_a_knot(self) -> Bool { @ticks_until_knot > 0 }
 
 // Whether the route fits this landscape. It's all in open air until the flight ends, which is as
 // soon as it touches anything, and it's a landing just if what it touched is the garden.
-pub spec fn Flight.is_over(self, land: Landscape) -> Bool {
+pub spec fn Flight.fits(self, land: Landscape) -> Bool {
   last = @route.last() else return @ending is none
   (@ending is none) == land.is_open_air(last.x, last.y)
     and (@ending == Ending.landed) == land.is_on_the_lawn(last.x, last.y)
@@ -106,7 +106,7 @@ pub fn Flight.step(edit self, land: Landscape, is_pulling: Bool) {
   // short of the garden.
   claim if was_flying { (@ending is none) == land.is_open_air(@glider.x, @glider.y) }
   claim if was_flying and @ending == Ending.landed { @glider.x >= land.garden }
-  claim if (old self).is_over(land) { @is_over(land) }
+  claim if (old self).fits(land) { @fits(land) }
 
   if @ending is not none { return }
   knot = if is_pulling and @ticks_until_knot <= 0 { @carpet.unravel() } else { none }
@@ -122,7 +122,8 @@ pub fn Flight.step(edit self, land: Landscape, is_pulling: Bool) {
   @ending = land.ending_at(@glider.x, @glider.y)
 }
 
-// `step` in a form that a claim can call.
+// `step` as an expression, which is the form that a claim can call. Code calls it too, where its
+// proof has to match such a claim step for step.
 pub fn Flight.stepped(take self, land: Landscape, is_pulling: Bool) -> Flight {
   @step(land, is_pulling)
   self
@@ -130,6 +131,9 @@ pub fn Flight.stepped(take self, land: Landscape, is_pulling: Bool) -> Flight {
 
 // Where the next ticks lead if the thread is left alone. It stops where the flight would end.
 pub fn Flight.forecast(self, land: Landscape, ticks: Int) -> List<Waypoint> {
+  // Starting with an empty route saves copying the whole route in every frame. But a flight's route
+  // has to mark each knot that's gone, so this one gets a new carpet, of just the knots that are
+  // left. That has the same area, and so glides the same.
   scrap = Carpet(@carpet.knots[@carpet.unravelled..])
   var future = Flight {
     carpet: scrap,
@@ -142,7 +146,8 @@ pub fn Flight.forecast(self, land: Landscape, ticks: Int) -> List<Waypoint> {
   future.route
 }
 
-// Unlike an Int, this has no limit.
+// A count that has no limit, unlike an Int. Nothing proves how soon a glide ends, so the proof of
+// `would_glide_in` couldn't show that an Int is large enough to count its ticks.
 spec data Ticks { count: Int }
 
 // The flight after this many more ticks with no pulling.
@@ -155,6 +160,8 @@ pub spec fn Flight.lands_unpulled(self, land: Landscape) -> Bool {
   any ticks: Ticks { @glided(land, ticks.count).ending == Ending.landed }
 }
 
+// Unlike `forecast`, this glides to the very end, and on a copy of the whole flight. That lets it
+// be proved of this very flight, where the forecast is only tested.
 pub fn Flight.would_glide_in(self, land: Landscape) -> Bool {
   claim result == @lands_unpulled(land)
 
@@ -222,7 +229,7 @@ pub proof fn a_flight_begins_as_its_pulls_do(
 
 // Flies a fresh carpet for one tick for each item of `pulls`, which says if the button is held.
 pub fn replay(land: Landscape, knots: [Motif], pulls: [Bool]) -> Flight {
-  claim result.carpet.knots == knots and result.is_over(land)
+  claim result.carpet.knots == knots and result.fits(land)
   claim result == flown(land, knots, pulls)
   claim if result.ending is none {
     result.ticks() == pulls.size
