@@ -27,8 +27,8 @@ claim before bests.offer(landing) {
   game.attempt.pilot == :player(:from_take_off) and landing.attempt == game.attempt
 }
 
-// A friend is only ever sent a flight that was the player's from take-off. Apart from a best, no
-// other flight is even written down.
+// A friend is only ever sent a flight that was the player's from take-off, which is what an
+// `OwnLanding` has to go on meaning. Apart from a best, no other flight is even written down.
 claim before address.link_to(landing) { landing.attempt.pilot == :player(:from_take_off) }
 claim never uses Landing.code except [address.link_to, bests.offer]
 

@@ -118,7 +118,8 @@ task fly {
   await clock.run_while(() => @attempt.flight.ending is none, tick)
   grips.let_go_of_all()
   @phase = :down
-  results.save(@attempt)
+  results.save_seals(@attempt)
+  results.save_best(@attempt)
 }
 
 fn tick() {

@@ -8,8 +8,11 @@ import ./rules/landscape { Ending }
 // How the player's latest own landing stood when it was offered as a best.
 var offered: Standing? = none
 
-pub fn save(attempt: Attempt) {
+pub fn save_seals(attempt: Attempt) {
   if attempt.is_own() { logbook.record(attempt.course.sky, attempt.seal_count()) }
+}
+
+pub fn save_best(attempt: Attempt) {
   if own_landing_of(attempt) is some(landing) { @offered = bests.offer(landing) }
 }
 

@@ -22,7 +22,13 @@ pub fn landing_of(attempt: Attempt) -> Landing? {
 // A landing that counts. No other can become a best, be sent in a link, or win or tie a challenge.
 pub type OwnLanding = Landing where it.attempt.is_own()
 
-pub fn own_landing_of(attempt: Attempt) -> OwnLanding? { OwnLanding.of(try landing_of(attempt)) }
+pub fn own_landing_of(attempt: Attempt) -> OwnLanding? {
+  claim (result is not none)
+    == (attempt.flight.ending == Ending.landed and attempt.pilot == :player(:from_take_off))
+  claim if result is some(landing) { landing.attempt == attempt }
+
+  OwnLanding.of(try landing_of(attempt))
+}
 
 pub fn Landing.score(self) -> Score {
   claim result.seals == @attempt.seal_count() and result.ticks == @attempt.flight.route.size
