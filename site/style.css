@@ -1,4 +1,5 @@
 @import "stet/look";
+@import "./layouts.css";
 
 @palette { color: #f0b94d }
 
@@ -24,7 +25,7 @@ main {
   outline: none;
 }
 
-main > header { display: flex; align-items: center; gap: 0.25rem; padding: 0.4rem 1rem }
+.toolbar { display: flex; align-items: center; gap: 0.25rem; padding: 0.4rem 1rem }
 h1 { margin: 0 auto 0 0; color: var(--gold); font-size: 1.4rem; font-style: italic }
 h2 { font-family: var(--font-heading); font-size: 1.8rem; line-height: 1.1 }
 .eyebrow { color: var(--gold); font-size: 0.72rem; letter-spacing: 0.14em; text-transform: uppercase }
@@ -44,21 +45,3 @@ dialog footer { display: flex; flex-flow: row wrap; justify-content: center; gap
 
 button:not(.primary, .ghost, .plain, .link) { background: #443468 }
 button:not(.primary, .plain, .link):hover { background: #55437f }
-
-@media (max-width: 600px) {
-  main > header { gap: 0; padding-inline: 0.6rem 0.2rem }
-  main > header button { flex: none }
-  h1 { font-size: 1rem; line-height: 1.05 }
-}
-
-/* The icons give up some of their width, to keep the title on two lines. */
-@media (max-width: 420px) {
-  h1 { flex: 0 0 5.9rem }
-  main > header button.icon { flex: 0 1 auto; min-width: 0; padding-inline: 0 }
-  main > header button:not(.icon) { padding-inline: 0.4rem }
-  main > header button:not(.icon) svg { display: none }
-}
-
-@media (max-height: 480px) {
-  main > header { padding-block: 0 }
-}

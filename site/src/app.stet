@@ -49,7 +49,7 @@ view Page() {
 }
 
 view Toolbar() {
-  <header>
+  <header class="toolbar">
     <h1>"Flying on Loose Threads"</h1>
     <button class="ghost" on.click={controls.run(:skies)}><Icon name={icons.map}/>"Skies"</button>
     <Tool does={:pause} label="Pause" icon={icons.pause} disabled={game.phase != :flying}/>

@@ -46,13 +46,3 @@ p { color: var(--faded) }
 .wild :global(:is(th, td)) { padding-inline: 0.5rem }
 .wild .link { text-align: start }
 .wild .pips { justify-content: end }
-
-@media (max-width: 600px) {
-  .skies { grid-template-columns: 1fr 1fr }
-}
-
-/* If the current sky's card is below the fold, focusing it would scroll the heading away. */
-@media (max-height: 680px) {
-  .atlas { padding-top: 0; scroll-padding-top: 6rem }
-  hgroup { position: sticky; top: 0; z-index: 5; margin: 0 -0.5rem 0.5rem; padding-block: 1.5rem 0.5rem; background: var(--panel) }
-}

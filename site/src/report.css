@@ -30,32 +30,3 @@ canvas { display: block; width: 100%; contain: size }
 footer { position: sticky; bottom: 0; padding-block: 0.5rem 0.9rem; background: var(--panel) }
 .invitation { display: flex; flex: 1 0 100%; align-items: center; gap: 0.6rem; min-width: 0; color: var(--gold); white-space: nowrap }
 .invitation input { flex: 1; min-width: 0 }
-
-@media (max-width: 640px), (max-height: 680px) {
-  .summary, .verdict, .standing { margin-block: 0; font-size: 0.85rem }
-  .scrap { height: 78px }
-  .route { height: 110px }
-}
-
-@media (max-width: 640px) {
-  .seals { display: grid }
-}
-
-@media (max-width: 440px) {
-  .invite { flex-basis: 100% }
-}
-
-@media (max-height: 480px) and (min-width: 641px) {
-  .report { padding-top: 0.5rem }
-  .figures { display: grid; grid-template-columns: 2fr 3fr; gap: 1rem; align-items: end; margin-block: 0 }
-  .seals { margin-block: 0.4rem }
-  figure { margin: 0 }
-  .route { height: 78px }
-  footer { margin: 0; padding-bottom: 0.5rem }
-}
-
-@media (max-height: 480px) and (max-width: 440px) {
-  .report { padding-top: 0.5rem; padding-inline: 0.75rem }
-  h2 { font-size: 1.2rem }
-  footer { padding-bottom: 0.5rem }
-}

@@ -69,7 +69,13 @@ fn paint_progress(canvas: HTMLCanvasElement) {
 }
 
 view Briefing() {
-  <div class="notice">
+  has_challenge = game.challenge is not none or game.is_challenge_unusable
+
+  <div
+    class="notice briefing"
+    class.with-challenge={has_challenge}
+    class.with-results={has_challenge or game.best is not none}
+  >
     <p class="eyebrow">"Test flight {game.number}"</p>
     <h2>{game.sky.name}</h2>
     <p>{game.sky.advice}</p>
@@ -103,7 +109,7 @@ view Paused() {
 }
 
 view Watching() {
-  <div class="notice banner">
+  <div class="notice banner watching">
     if game.pilot == :weaver {
       <p>"This is the flight that your carpet was woven from."</p>
     } else {
