@@ -73,22 +73,25 @@ test "the toolbar fits a narrow touch screen, with the title on two lines" {
   expect tab.bounding_boxes(css("header button")).all(box => box.width >= 30.0)
 }
 
-const screens = screens_to_try(
-  [320, 381, 421, 441, 561, 601, 641, 801, 941, 1081],
-  [320, 400, 481, 521, 561, 681, 701, 761],
-  drawn: 20,
-)
+const layouts: Str = embed "../layouts.css"
+
+const screens = screens_to_try(layouts, drawn: 20)
 
 // A dialog has fewer layouts, and is slower to try.
-const screens_for_dialogs = screens_to_try([320, 441, 601, 641], [320, 400, 481, 681], drawn: 4)
+const screens_for_dialogs = screens_to_try(
+  layouts.cut_text("---- Dialogs").1 else panic("the dialogs have a heading"),
+  drawn: 4,
+)
+
+const common_screens = [(320, 568), (360, 640), (568, 320), (740, 360), (1024, 500)]
 
 // The page has to fit any screen from 320 by 400 up, and any from 568 by 320 up. Each of the style
-// sheets' layouts is tightest on the smallest screen that gets it, so this has those, and some
-// common phones. The ones that are drawn at random owe nothing to the sheets.
-fn screens_to_try(widths: [Int], heights: [Int], drawn: Int = 0) -> List<(Int, Int)> {
-  var sizes: List<(Int, Int)> = [(320, 568), (360, 640), (568, 320), (740, 360), (1024, 500)]
-  for width in widths {
-    for height in heights {
+// sheet's layouts is tightest on the smallest screen that gets it, so this has those, and some
+// common phones. The ones that are drawn at random owe nothing to the sheet.
+fn screens_to_try(sheet: Str, drawn: Int) -> List<(Int, Int)> {
+  var sizes: List<(Int, Int)> = common_screens
+  for width in with_breakpoints([320], sheet, "width") {
+    for height in with_breakpoints([320, 400], sheet, "height") {
       if height >= 400 or width >= 568 { sizes.push((width, height)) }
     }
   }
@@ -96,6 +99,28 @@ fn screens_to_try(widths: [Int], heights: [Int], drawn: Int = 0) -> List<(Int, I
   var rng = random.new(1)
   for _ in 0..drawn { sizes.push((rng.between(320, 700), rng.between(400, 700))) }
   sizes
+}
+
+// Adds the first size past each point at which one of the sheet's queries about this side changes.
+fn with_breakpoints(least: [Int], sheet: Str, side: Str) -> List<Int> {
+  var sizes = Set.of(least)
+  for query in sheet.lines().filter(line => line.starts_with("@media")) {
+    for condition in query.split('(') {
+      if not condition.contains(side) { continue }
+      [_, comparison, length, ..] = condition.words().list() else panic("can't read {query}")
+      pixels = length.cut_text("px").0.to_int() else panic("can't read {query}")
+      sizes.add(if comparison is "<=" | ">" { pixels + 1 } else { pixels })
+    }
+  }
+
+  sizes.keys().sorted()
+}
+
+test "the screens to try are read from the style sheet's queries" {
+  sheet = "@media (width <= 600px) and (height < 400px), (width > 340px) and (height >= 481px) \{"
+  expect with_breakpoints([320], sheet, "width") == [320, 341, 601]
+  expect with_breakpoints([400], sheet, "height") == [400, 481]
+  expect screens.size >= 100 and screens_for_dialogs.size >= 20
 }
 
 test "a lesson's briefing, with its hint, leaves the gauges and the gold button clear" {
