@@ -1,7 +1,6 @@
-import test_tabs { BrowserTab, css, wait }
+import test_tabs { css, wait }
 import ./playing {
-  code_of, in_the_air, land_the_first_sky, open_game, pull_for, reading, result_a, store_seals,
-  wait_for_report, watch,
+  code_of, fly, in_the_air, open_game, pull_for, reading, result_a, wait_for_report, watch,
 }
 import ./rules/samples { flight_a }
 
@@ -9,8 +8,8 @@ with test_tabs
 
 test "a landing leads on to the next sky, and is remembered" {
   set_time_limit(120s)
-  tab = in_the_air()
-  land_the_first_sky(tab)
+  tab = open_game()
+  fly(tab, flight_a)
   tab.click("Next sky")
   expect reading(tab, "h2, .stripe") == "The Salt Lakes | 4 rows of arrows"
   tab.visit("/")
@@ -47,15 +46,8 @@ test "opening the skies pauses a flight, and choosing one abandons it" {
   expect reading(tab, ".stripe, .outlook") == "4 rows of knots | Squall: knots"
 }
 
-fn open_with_seals(seals: [(Int, Int)]) -> BrowserTab {
-  tab = open_game()
-  store_seals(tab, seals)
-  tab.reload()
-  tab
-}
-
 test "the wild skies that were landed are listed in order, and every seal is counted" {
-  tab = open_with_seals(List.filled_by(7, index => (index + 1, 1)) + [(42, 3), (9, 2)])
+  tab = open_game(seals: List.filled_by(7, index => (index + 1, 1)) + [(42, 3), (9, 2)])
   expect reading(tab, ".eyebrow") == "Test flight 8" and tab.address() == "/"
   tab.click("Skies")
   expect reading(tab, ".total") == "12 seals in all"
@@ -95,10 +87,11 @@ test "a sky is opened by its number, and anything else leaves the paused flight 
 
 test "with every sky landed and a best in each, the first opens, and the last can be reached" {
   set_time_limit(120s)
-  tab = open_with_seals(List.filled_by(999, index => (999 - index, 2)))
   code = code_of(flight_a)
-  tab.store(:local, "bests", List.filled_by(999, index => "{index + 1} {code}").join("\n"))
-  tab.reload()
+  tab = open_game(
+    bests: List.filled_by(999, index => "{index + 1} {code}").join("\n"),
+    seals: List.filled_by(999, index => (999 - index, 2)),
+  )
   expect reading(tab, ".eyebrow, .best") == "Test flight 1 | Your best: {result_a}"
   tab.click("Skies")
   expect reading(tab, ".total") == "1,998 seals in all"

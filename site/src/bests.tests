@@ -1,7 +1,7 @@
 import test_tabs { BrowserTab, css, wait }
 import ./playing {
-  code_of, fly, has_ghost, fly_again, open_game, open_with_best, reading, result_a, result_b,
-  result_c, result_e, store_seals, take_off_and_pull, wait_for_report,
+  code_of, fly, fly_again, has_ghost, kept, open_game, reading, result_a, result_b, result_c,
+  result_e, shows_ghost_route, take_off_and_pull, wait_for_report,
 }
 import ./rules/course { weave }
 import ./rules/samples { by_turns, flight_a, flight_b, flight_c, flight_d, flight_e, landed }
@@ -63,16 +63,15 @@ fn takes_off_with_a_ghost(tab: BrowserTab) -> Bool {
 
 test "old seals outlast a worse best, and damage to it" with test_tabs {
   set_time_limit(120s)
-  tab = open_game(address: "/?sky=1")
-  tab.store(:local, "logbook", `{"entries":[{"sky":1,"seals":3}]}`)
+  tab = open_game(address: "/?sky=1", seals: [(1, 3)])
   expect tab.count(css(".best")) == 0
   fly(tab, flight_b)
   expect reading(tab, ".standing") == "New best" and not has_ghost(tab) and has_three_seals(tab)
   tab.reload()
   expect reading(tab, ".best") == "Your best: {result_b}" and takes_off_with_a_ghost(tab)
 
-  kept = tab.stored(:local, "bests") else panic("a best was kept")
-  for damaged in [kept[..kept.size - 4], kept.replace("1 0090", "1 0091"), "\{]", ""] {
+  text = tab.stored(:local, "bests") else panic("a best was kept")
+  for damaged in [text[..text.size - 4], text.replace("1 0090", "1 0091"), "\{]", ""] {
     tab.store(:local, "bests", damaged)
     tab.reload()
     expect tab.count(css(".best")) == 0 and has_three_seals(tab)
@@ -92,13 +91,22 @@ test "a crash is no best, and nor is the weaver's flight" with test_tabs {
 
 test "a landing is held against what another tab kept during the flight" with test_tabs {
   set_time_limit(120s)
-  tab = open_with_best(flight_e)
+  tab = open_game(address: "/?sky=1", bests: kept(flight_e))
   take_off_and_pull(tab, flight_b)
-  elsewhere = "1 {code_of(flight_a)}"
+  elsewhere = kept(flight_a)
   tab.store(:local, "bests", elsewhere, is_heard: false)
   wait_for_report(tab)
   expect reading(tab, ".standing") == "Your best: {result_a}"
   expect tab.stored(:local, "bests") == elsewhere
+}
+
+test "a best that another tab keeps shows at once, and is the next ghost" with test_tabs {
+  set_time_limit(120s)
+  tab = open_game(address: "/?sky=1")
+  tab.store(:local, "bests", kept(flight_b))
+  expect reading(tab, ".best") == "Your best: {result_b}"
+  fly(tab, [])
+  expect shows_ghost_route(tab, flight_b)
 }
 
 test "two tabs that fly at once keep the better landing, though it comes first" with test_tabs {
@@ -113,8 +121,7 @@ test "two tabs that fly at once keep the better landing, though it comes first" 
 test "when storage is full, the old best and its seals stay saved, and the player is told"
     with test_tabs {
   set_time_limit(120s)
-  tab = open_with_best(flight_e)
-  store_seals(tab, [(1, 2)])
+  tab = open_game(address: "/?sky=1", bests: kept(flight_e), seals: [(1, 2)])
   tab.set_storage_full(true)
   fly(tab, flight_a)
   expect tab.screen().contains("Your changes couldn't be saved on this device.")

@@ -1,7 +1,7 @@
 import test_tabs { BrowserTab, css, wait }
 import ./playing {
-  challenge_address, code_of, fly, fly_again, has_ghost, open_game, open_with_best, outcome,
-  reading, result_a, result_b, result_d, result_e, shows_ghost_route, wait_for_report,
+  challenge_address, code_of, fly, fly_again, has_ghost, kept, open_game, outcome, reading,
+  result_a, result_b, result_d, result_e, shows_ghost_route, wait_for_report,
 }
 import ./rules/samples { drumming, flight_a, flight_b, flight_d, flight_e, landed }
 
@@ -22,7 +22,7 @@ fn all_saved(tab: BrowserTab) -> List<(Text, Text?)> {
 
 test "the link is to the flight that's reported, and watching it earns a friend nothing" {
   set_time_limit(120s)
-  tab = open_with_best(flight_a)
+  tab = open_game(address: "/?sky=1", bests: kept(flight_a))
   fly(tab, flight_d)
   address = challenge_a_friend(tab)
   expect address == challenge_address(flight_d) and tab.address() == "/?sky=1"
@@ -63,9 +63,7 @@ test "a challenge is lost, tied or won, and lasts until a sky is chosen" {
 
 test "the challenge is the ghost in place of a better best, and a crash loses to it" {
   set_time_limit(120s)
-  tab = open_with_best(flight_b)
-  tab.visit(challenge_address(flight_d))
-  wait(400ms)
+  tab = open_game(address: challenge_address(flight_d), bests: kept(flight_b))
   fly(tab, [])
   expect reading(tab, ".verdict b") == "You lost." and not tab.is_visible("Challenge a friend")
   expect shows_ghost_route(tab, flight_d) and not shows_ghost_route(tab, flight_b)
@@ -84,7 +82,7 @@ test "a link whose flight crashes in its sky opens that sky with no ghost" {
 test "a link that can't be read, or names no sky, opens as it would with no challenge" {
   set_time_limit(120s)
   code = code_of(flight_d)
-  tab = open_with_best(flight_a)
+  tab = open_game(address: "/?sky=1", bests: kept(flight_a))
   saved = all_saved(tab)
   for query in [
     "sky=1&challenge={"z%9_~".repeat(1000)}",
@@ -109,16 +107,16 @@ test "a link that can't be read, or names no sky, opens as it would with no chal
 }
 
 // The time of a frame after which exactly this many ticks have been flown, at 100 frames a second.
-fn time_of(ticks: Int) -> Duration { 10ms * (ticks * 5 / 3 + 1) }
+fn frame_after(ticks: Int) -> Duration { 10ms * (ticks * 5 / 3 + 1) }
 
 // Taps in every fifth tick. The frames are made short 400 ms before, and long again afterward.
 fn drum(tab: BrowserTab, now: Int, from: Int) {
-  wait(time_of(from) - time_of(now) - 400ms)
+  wait(frame_after(from) - frame_after(now) - 400ms)
   tab.set_frame_rate(100)
   wait(400ms)
   for tick in from..from + 100 by 5 {
     tab.press("space")
-    wait(time_of(tick + 5) - time_of(tick))
+    wait(frame_after(tick + 5) - frame_after(tick))
   }
 
   tab.set_frame_rate(5)
@@ -128,7 +126,7 @@ test "the link to a flight of single taps has each knot in its tick" {
   set_time_limit(240s)
   tab = open_game()
   tab.click("Take off")
-  wait(time_of(0))
+  wait(frame_after(0))
   drum(tab, 0, 132)
   drum(tab, 232, 732)
   wait_for_report(tab)

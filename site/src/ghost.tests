@@ -1,7 +1,7 @@
 import test_tabs { BrowserTab, css, wait }
 import ./playing {
-  fly, fly_again, has_ghost, map_color, open_game, open_with_best, reading, result_a,
-  shows_ghost_route, sky_color, take_off_and_pull, wait_for_report,
+  fly, fly_again, has_ghost, kept, map_color, open_game, reading, result_a, shows_ghost_route,
+  sky_color, take_off_and_pull,
 }
 import ./rules/samples { by_turns, flight_a, flight_b, flight_c, flight_d, landed }
 
@@ -27,7 +27,7 @@ test "the first flight has no ghost, and a new best's report draws the ghost tha
 
 test "the ghost climbs alone, and the player's flight is just what it is with no ghost" {
   set_time_limit(120s)
-  (tab, alone) = (open_with_best(flight_a), open_game(browser: "new"))
+  (tab, alone) = (open_game(address: "/?sky=1", bests: kept(flight_a)), open_game(browser: "new"))
   fly(tab, [])
   fly(alone, [])
   expect has_ghost(tab) and not has_ghost(alone)
@@ -46,7 +46,7 @@ test "the ghost climbs alone, and the player's flight is just what it is with no
 
 test "the ghost is see-through, keeps time with the player, and pauses and starts over too" {
   set_time_limit(120s)
-  tab = open_with_best(flight_a)
+  tab = open_game(address: "/?sky=1", bests: kept(flight_a))
   tab.set_reduced_motion(true)
   for _ in 0..2 {
     take_off_and_pull(tab, [228])
@@ -68,7 +68,7 @@ test "the ghost is see-through, keeps time with the player, and pauses and start
 
 test "a hidden ghost stays hidden, and its result is still given" {
   set_time_limit(120s)
-  tab = open_with_best(flight_a)
+  tab = open_game(address: "/?sky=1", bests: kept(flight_a))
   tab.press("g")
   tab.reload()
   expect reading(tab, ".best") == "Your best: {result_a}" and tab.is_visible("Show the ghost")
@@ -81,7 +81,7 @@ test "a hidden ghost stays hidden, and its result is still given" {
 }
 
 test "there's no ghost while the weaver is watched, even after a pause" {
-  tab = open_with_best(flight_a)
+  tab = open_game(address: "/?sky=1", bests: kept(flight_a))
   fly(tab, [])
   tab.click("Watch the weaver")
   tab.press("p")
@@ -95,7 +95,7 @@ test "there's no ghost while the weaver is watched, even after a pause" {
 
 test "a ghost that lands first doesn't end the flight, and stays where it landed" {
   set_time_limit(120s)
-  tab = open_with_best(flight_b)
+  tab = open_game(address: "/?sky=1", bests: kept(flight_b))
   fly(tab, flight_d)
   spot = landed(by_turns(flight_b)).attempt.flight.glider
   expect reading(tab, ".summary").contains("22.47 seconds")

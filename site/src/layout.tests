@@ -1,8 +1,6 @@
 import random
-import test_tabs { BoundingBox, BrowserTab, css, open_blank_tab, wait }
-import ./playing {
-  challenge_address, code_of, fly, open_game, open_phone, store_seals, wait_for_report,
-}
+import test_tabs { BoundingBox, BrowserTab, css, wait }
+import ./playing { challenge_address, fly, frame, kept, open_game, time_of, wait_for_report, watch }
 import ./rules/course { weave }
 import ./rules/samples { flight_a, flight_b, flight_d, landed }
 
@@ -65,10 +63,7 @@ test "each notice and dialog opens with its heading and its focused button in si
 
 test "the toolbar fits a narrow touch screen, with the title on two lines" {
   width = each(320, 360, 421)
-  tab = open_blank_tab()
-  tab.add_touch_screen()
-  tab.resize(width, 568)
-  tab.visit("/")
+  tab = open_game(has_touch: true, size: (width, 568))
   expect is_in_sight(tab, "header button", width, 568) and tab.bounding_box(css("h1")).height < 40.0
   expect tab.bounding_boxes(css("header button")).all(box => box.width >= 30.0)
 }
@@ -125,7 +120,7 @@ test "the screens to try are read from the style sheet's queries" {
 
 test "a lesson's briefing, with its hint, leaves the gauges and the gold button clear" {
   set_time_limit(480s)
-  tab = open_phone("/?sky={each(1, 4, 6)}", "")
+  tab = open_game(address: "/?sky={each(1, 4, 6)}", has_touch: true)
   for (width, height) in screens {
     tab.resize(width, height)
     expect is_in_sight(tab, ".notice, .notice button, header button", width, height)
@@ -135,14 +130,13 @@ test "a lesson's briefing, with its hint, leaves the gauges and the gold button 
 
 test "the gauges' longest words fit, and leave the sky the size that it was" {
   set_time_limit(480s)
-  tab = open_phone("/?sky=522", "")
+  tab = open_game(address: "/?sky=522", has_touch: true)
   skies = screens.map(((width, height)) => {
     tab.resize(width, height)
     tab.bounding_box(css(".sky"))
   })
 
-  tab.click("Watch the weaver")
-  wait(15s)
+  watch(tab, 900)
   tab.press("p")
   expect tab.texts(css(".stripe, .outlook, .left"))
     == ["1.8 rows of plain wool", "Floating isle: glide", "35.8 of 44 rows"]
@@ -156,7 +150,7 @@ test "the gauges' longest words fit, and leave the sky the size that it was" {
 test "Skies and the help open with their heading and their focus in sight, from any sky" {
   set_time_limit(480s)
   (key, sky) = each(("s", 4), ("s", 6), ("s", 7), ("h", 1))
-  tab = open_phone("/?sky={sky}", "")
+  tab = open_game(address: "/?sky={sky}", has_touch: true)
   for (width, height) in screens_for_dialogs {
     tab.resize(width, height)
     tab.press(key)
@@ -171,10 +165,8 @@ test "the longest briefing, with a best and a challenge, leaves the gauges and t
   // Sky 6 has the longest advice, and sky 993 the longest name.
   (sky, is_usable) = each((6, false), (6, true), (993, true))
   code = landed(weave(sky).pulls, sky: sky).code()
-  tab = open_phone(
-    "/?sky={sky}&challenge={if is_usable { code } else { "nonsense" }}",
-    "{sky} {code}",
-  )
+  address = "/?sky={sky}&challenge={if is_usable { code } else { "nonsense" }}"
+  tab = open_game(address: address, has_touch: true, bests: "{sky} {code}")
   expect tab.count(css(".best, .challenge")) == 2
   for (width, height) in screens {
     tab.resize(width, height)
@@ -185,14 +177,13 @@ test "the longest briefing, with a best and a challenge, leaves the gauges and t
 
 test "a landing's report shows its results and its link, with nothing hidden by the buttons" {
   set_time_limit(480s)
-  tab = open_phone(challenge_address(flight_d), "1 {code_of(flight_a)}")
+  tab = open_game(address: challenge_address(flight_d), has_touch: true, bests: kept(flight_a))
   is_own = each(true, false)
   if is_own {
     fly(tab, flight_b)
   } else {
     // A taken landing has the longest heading.
-    tab.click("Watch the weaver")
-    wait(20s)
+    watch(tab, 1200)
     tab.tap("Take the thread")
     tab.click("Fly on")
     wait_for_report(tab)
@@ -213,7 +204,7 @@ test "a landing's report shows its results and its link, with nothing hidden by 
 
 test "a watched flight's two buttons are side by side in sight, in a banner of one row" {
   set_time_limit(480s)
-  tab = open_phone(challenge_address(flight_d), "")
+  tab = open_game(address: challenge_address(flight_d), has_touch: true)
   tab.click(each("Watch the weaver", "Watch the challenge"))
   for (width, height) in screens {
     tab.resize(width, height)
@@ -226,8 +217,7 @@ test "a watched flight's two buttons are side by side in sight, in a banner of o
 
 test "the list of skies fits across, and a refused number's message is in sight" {
   set_time_limit(480s)
-  tab = open_phone("/", "")
-  store_seals(tab, [(9, 3), (999, 1)])
+  tab = open_game(has_touch: true, seals: [(9, 3), (999, 1)])
   for (width, height) in screens_for_dialogs {
     tab.resize(width, height)
     tab.click("Skies")
@@ -243,10 +233,10 @@ test "the list of skies fits across, and a refused number's message is in sight"
 
 test "a narrow, short screen shows the gauges throughout a flight, and then the report" {
   set_time_limit(480s)
-  (width, height, is_touched) =
+  (width, height, has_touch) =
     each((320, 400, true), (320, 454, true), (360, 480, true), (412, 420, true), (400, 460, false))
   sky = each(1, 5)
-  tab = if is_touched { open_phone("/?sky={sky}", "") } else { open_game(address: "/?sky={sky}") }
+  tab = open_game(address: "/?sky={sky}", has_touch: has_touch)
   tab.resize(width, height)
   expect shows_the_loom(tab, width, height)
   fly(tab, [])
@@ -256,7 +246,7 @@ test "a narrow, short screen shows the gauges throughout a flight, and then the 
   tab.click("Watch the weaver")
   always(
     () => shows_the_loom(tab, width, height),
-    () => { wait(200ms * (weave(sky).weavers_flight.ticks() / 12 - 1)) },
+    () => { wait(time_of(weave(sky).weavers_flight.ticks()) - frame) },
   )
   tab.press("t")
   tab.click("Fly on")

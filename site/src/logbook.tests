@@ -1,28 +1,13 @@
 import test_tabs { BrowserTab, css, wait }
 import ./playing {
-  fly, in_the_air, land_the_first_sky, open_game, pull_for, reading, result_a, wait_for_report,
+  fly, in_the_air, open_game, reading, result_a, store_seals, take_off_and_pull, wait_for_report,
 }
 import ./rules/samples { flight_a, flight_b }
 
 with test_tabs
 
 // It follows the weaver, and then wastes three knots on the way down to the garden.
-fn land_the_second_sky_wastefully(tab: BrowserTab) {
-  wait(4s)
-  for (pull, glide) in [
-    (2s, 200ms),
-    (600ms, 400ms),
-    (600ms, 400ms),
-    (600ms, 6400ms),
-    (1600ms, 1400ms),
-  ] {
-    pull_for(tab, pull)
-    wait(glide)
-  }
-
-  pull_for(tab, 1s)
-  wait_for_report(tab)
-}
+const wasteful_in_the_second_sky = [264, 120, 12, 36, 24, 36, 24, 36, 384, 96, 84, 60]
 
 fn seals_shown(tab: BrowserTab) -> List<Int> {
   tab.press("s")
@@ -31,8 +16,8 @@ fn seals_shown(tab: BrowserTab) -> List<Int> {
 
 test "a landing is entered under its own sky, with just the seals that it earned" {
   set_time_limit(120s)
-  tab = in_the_air(address: "/?sky=2")
-  land_the_second_sky_wastefully(tab)
+  tab = open_game(address: "/?sky=2")
+  fly(tab, wasteful_in_the_second_sky)
   expect reading(tab, ".earned b") == "Land in the garden | Light every lantern"
   expect seals_shown(tab) == [0, 2, 0, 0, 0, 0]
 
@@ -44,7 +29,7 @@ test "a landing is entered under its own sky, with just the seals that it earned
 test "a crash adds no seals, and takes none away" {
   tab = in_the_air()
   seals = each(0, 2)
-  tab.store(:local, "logbook", "\{\"entries\":[\{\"sky\":1,\"seals\":{seals}}]}")
+  store_seals(tab, [(1, seals)])
   wait_for_report(tab)
   expect reading(tab, ".report h2") == "Stopped by a cliff"
   expect seals_shown(tab) == [seals, 0, 0, 0, 0, 0]
@@ -52,17 +37,16 @@ test "a crash adds no seals, and takes none away" {
 
 test "a landing keeps what another tab entered during the flight" {
   set_time_limit(120s)
-  tab = in_the_air()
-  elsewhere = `{"entries":[{"sky":1,"seals":1},{"sky":4,"seals":2}]}`
-  tab.store(:local, "logbook", elsewhere, is_heard: false)
-  land_the_first_sky(tab)
+  tab = open_game()
+  take_off_and_pull(tab, flight_a)
+  store_seals(tab, [(1, 1), (4, 2)], is_heard: false)
+  wait_for_report(tab)
   expect seals_shown(tab) == [3, 0, 0, 2, 0, 0]
 }
 
 test "once every lesson has been landed, the page opens on the first wild sky" {
-  entries = List.filled_by(6, index => "\{\"sky\":{index + 1},\"seals\":1}")
-  open_game().store(:local, "logbook", "\{\"entries\":[{entries.join(",")}]}")
-  expect reading(open_game(), ".eyebrow") == "Test flight 7"
+  tab = open_game(seals: List.filled_by(6, index => (index + 1, 1)))
+  expect reading(tab, ".eyebrow") == "Test flight 7"
 }
 
 fn total_shown(tab: BrowserTab) -> Text {

@@ -1,5 +1,5 @@
 import test_tabs { becomes_true, wait }
-import ./playing { open_game, pull_for, reading, take_off_and_pull, watch }
+import ./playing { frame, open_game, pull_for, reading, take_off_and_pull, time_of, watch }
 
 with test_tabs
 
@@ -7,11 +7,11 @@ test "the gauge warns of thin air, in place of the cliff, for as long as the car
   tab = open_game(address: "/?sky=1")
   take_off_and_pull(tab, [0, 108])
   expect reading(tab, ".outlook") == "Cliff: birds"
-  pull_for(tab, 800ms)
+  pull_for(tab, time_of(48))
   expect reading(tab, ".outlook") == "Thin air: too high"
-  wait(600ms)
+  wait(time_of(36))
   expect reading(tab, ".outlook") == "Thin air: too high"
-  wait(200ms)
+  wait(frame)
   expect reading(tab, ".outlook") == "Cliff: birds"
 }
 
@@ -22,7 +22,7 @@ test "the gauge follows the weaver as she spoils a safe glide, and mends it" {
   watch(tab, 1692)
   expect not reading(tab, ".outlook").starts_with("Garden")
   for said in ["glide in", "glide in", "glide in", "too low", "glide in"] {
-    wait(200ms)
+    wait(frame)
     expect reading(tab, ".outlook") == "Garden: {said}"
   }
 

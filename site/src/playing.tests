@@ -1,23 +1,39 @@
 // Steps that the page's tests share.
-import test_tabs { BrowserTab, TestColor, css, open_blank_tab, open_tab, wait }
+import test_tabs { BrowserTab, TestColor, css, open_blank_tab, wait }
 import ./rules/samples { by_turns, landed }
 
-// At five frames a second, each frame is twelve ticks, in which a pull undoes three knots.
-pub fn open_game(address: Str = "/", browser: Str = "tab") -> BrowserTab {
-  tab = open_tab(address, browser: browser)
-  tab.set_frame_rate(5)
-  wait(400ms)
+// The tests run at five frames a second, so each frame is twelve ticks, in which a pull undoes
+// three knots.
+pub const frame = 200ms
+const ticks_per_frame = 12
+
+// The time in which this many ticks are flown, rounded down to whole frames.
+pub fn time_of(ticks: Int) -> Duration { frame * (ticks / ticks_per_frame) }
+
+// Opens the game in a browser that has saved these bests and seals, if there are any.
+pub fn open_game(
+  address: Str = "/",
+  browser: Str = "tab",
+  has_touch: Bool = false,
+  size: (Int, Int)? = none,
+  bests: Str = "",
+  seals: [(Int, Int)] = [],
+) -> BrowserTab {
+  tab = open_blank_tab(browser: browser)
+  if has_touch { tab.add_touch_screen() }
+  if size is some((width, height)) { tab.resize(width, height) }
+  if not bests.is_empty() { tab.store(:local, "bests", bests) }
+  if not seals.is_empty() { store_seals(tab, seals) }
+  tab.visit(address)
+  tab.set_frame_rate(1000 / frame.ms())
+  wait(frame * 2)
   tab
 }
 
-pub fn open_phone(address: Str, bests: Str) -> BrowserTab {
-  tab = open_blank_tab()
-  tab.add_touch_screen()
-  tab.store(:local, "bests", bests)
-  tab.visit(address)
-  tab.set_frame_rate(5)
-  wait(400ms)
-  tab
+// Saves a logbook with these skies and seals, as the page has always written one.
+pub fn store_seals(tab: BrowserTab, seals: [(Int, Int)], is_heard: Bool = true) {
+  entries = seals.map(((sky, count)) => "\{\"sky\":{sky},\"seals\":{count}}")
+  tab.store(:local, "logbook", "\{\"entries\":[{entries.join(",")}]}", is_heard: is_heard)
 }
 
 pub fn in_the_air(address: Str = "/") -> BrowserTab {
@@ -44,22 +60,16 @@ pub fn wait_for_report(tab: BrowserTab) {
   wait(400ms)
 }
 
-// Spends 21 knots on the first sky's first cliff, and 18 on its second.
-pub fn land_the_first_sky(tab: BrowserTab) {
-  wait(2s)
-  pull_for(tab, 1400ms)
-  wait(8800ms)
-  pull_for(tab, 1200ms)
-  wait_for_report(tab)
+// Glides and pulls by turns for these numbers of ticks.
+pub fn pull_by_turns(tab: BrowserTab, turns: [Int]) {
+  for turn, ticks in turns {
+    if turn % 2 == 1 { pull_for(tab, time_of(ticks)) } else { wait(time_of(ticks)) }
+  }
 }
 
-// Takes off, and then glides and pulls by turns for these numbers of ticks, which are whole frames.
 pub fn take_off_and_pull(tab: BrowserTab, turns: [Int]) {
   tab.click("Take off")
-  for turn, ticks in turns {
-    time = 200ms * (ticks / 12)
-    if turn % 2 == 1 { pull_for(tab, time) } else { wait(time) }
-  }
+  pull_by_turns(tab, turns)
 }
 
 pub fn fly(tab: BrowserTab, turns: [Int]) {
@@ -72,10 +82,9 @@ pub fn fly_again(tab: BrowserTab, turns: [Int]) {
   fly(tab, turns)
 }
 
-// The ticks are whole frames.
 pub fn watch(tab: BrowserTab, ticks: Int, whom: Str = "the weaver") {
   tab.click("Watch {whom}")
-  wait(200ms * (ticks / 12))
+  wait(time_of(ticks))
 }
 
 // How it ended, how long it took, how far it got, the lanterns and the scrap.
@@ -97,12 +106,8 @@ pub fn challenge_address(turns: [Int], sky: Str = "1") -> Text {
   "/?sky={sky}&challenge={code_of(turns)}"
 }
 
-// Opens the first sky in a browser that has kept this flight as its best there.
-pub fn open_with_best(turns: [Int]) -> BrowserTab {
-  tab = open_game(address: "/?sky=1")
-  tab.store(:local, "bests", "1 {code_of(turns)}")
-  tab
-}
+// The saved bests of a browser that has kept this flight in the first sky.
+pub fn kept(turns: [Int]) -> Text { "1 {code_of(turns)}" }
 
 // The rider is 22% of the way across a sky that's 680 spans high, and x counts from there.
 pub fn sky_color(tab: BrowserTab, x: Int, y: Int) -> TestColor {
@@ -129,10 +134,4 @@ pub fn shows_ghost_route(tab: BrowserTab, turns: [Int], at: [Int] = [210, 500, 1
     (x, y) = (F64(route[tick].x) / 1000.0, F64(route[tick].y) / 1000.0)
     [y - 2.0, y, y + 2.0].any(height => map_color(tab, x, height) == "#8fbcff")
   })
-}
-
-// Saves a logbook with these skies and seals, as the page has always written one.
-pub fn store_seals(tab: BrowserTab, seals: [(Int, Int)]) {
-  entries = seals.map(((sky, count)) => "\{\"sky\":{sky},\"seals\":{count}}")
-  tab.store(:local, "logbook", "\{\"entries\":[{entries.join(",")}]}")
 }

@@ -1,8 +1,8 @@
 import test_tabs { BrowserTab, TestColor, css, wait }
 import ./playing {
-  fly, in_the_air, land_the_first_sky, map_color, open_game, pull_for, reading, sky_color,
-  wait_for_report,
+  fly, in_the_air, map_color, open_game, pull_for, reading, sky_color, wait_for_report,
 }
+import ./rules/samples { flight_a }
 
 with test_tabs
 
@@ -17,8 +17,10 @@ fn is_teal(color: TestColor) -> Bool { min(color.g, color.b) > color.r + 90 }
 
 test "a landing is reported with its seals, its scrap and its route" {
   set_time_limit(120s)
-  tab = in_the_air()
-  land_the_first_sky(tab)
+  tab = open_game()
+
+  // This spends 21 knots on the first cliff, and 18 on the second.
+  fly(tab, [144, 84, 528, 72])
   expect reading(tab, ".report h2") == "Safely down in the garden"
   expect reading(tab, ".earned small") == "100% of the way | 8 of 8 lit | She landed with 16 rows"
   expect reading(tab, ".scrap-size, .spent") == "16.2 of 24 rows | 7.8 rows of birds"
@@ -111,9 +113,9 @@ test "on a phone that's on its side, the report shows its headline, scrap and ro
 
 test "a landing's report has room for them there too, and for its result" {
   set_time_limit(120s)
-  tab = in_the_air()
+  tab = open_game()
   tab.resize(740, 360)
-  land_the_first_sky(tab)
+  fly(tab, flight_a)
   expect tab.bounding_box(css(".report h2")).y >= 0.0 and tab.is_visible("New best")
   buttons = tab.bounding_box(css(".report footer"))
   expect tab.bounding_boxes(css(".scrap, .route")).all(box => box.y + box.height <= buttons.y)

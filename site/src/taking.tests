@@ -1,9 +1,9 @@
 import test_tabs { BrowserTab, TestColor, css, wait }
 import ./paint/dyes { dye_of }
 import ./playing {
-  challenge_address, code_of, fly_again, has_ghost, map_color, open_game, open_with_best, outcome,
-  pull_for, reading, result_a, result_d, result_e, shows_ghost_route, sky_color, wait_for_report,
-  watch,
+  challenge_address, fly_again, has_ghost, kept, map_color, open_game, outcome, pull_by_turns,
+  pull_for, reading, result_a, result_d, result_e, shows_ghost_route, sky_color, time_of,
+  wait_for_report, watch,
 }
 import ./rules/course { weave }
 import ./rules/samples { by_turns, flight_a, flight_b, flight_d, flight_e, landed }
@@ -150,15 +150,13 @@ fn is_ghost_seen_at(tab: BrowserTab, height: Int) -> Bool {
 
 fn fly_on_and_pause(tab: BrowserTab, ticks: Int) {
   tab.click("Fly on")
-  wait(200ms * (ticks / 12))
+  wait(time_of(ticks))
   tab.press("p")
 }
 
 test "a challenge that's taken over goes on as the ghost, and a crash loses to it" {
   set_time_limit(120s)
-  tab = open_with_best(flight_b)
-  tab.visit(challenge_address(flight_d))
-  wait(400ms)
+  tab = open_game(address: challenge_address(flight_d), bests: kept(flight_b))
   watch(tab, 360, whom: "the challenge")
   expect not has_ghost(tab)
   tab.click("Take the thread")
@@ -181,7 +179,7 @@ test "a challenge that's taken over goes on as the ghost, and a crash loses to i
 
 test "the best joins in as far along as the flight is, and starts over with the player" {
   set_time_limit(120s)
-  tab = open_with_best(flight_a)
+  tab = open_game(address: "/?sky=1", bests: kept(flight_a))
   watch(tab, 480)
   expect not has_ghost(tab)
   tab.press("t")
@@ -191,7 +189,7 @@ test "the best joins in as far along as the flight is, and starts over with the 
   tab.press("r")
   tab.click("Take off")
   expect has_ghost(tab) and reading(tab, ".left") == "24 of 24 rows"
-  wait(3800ms)
+  wait(time_of(228))
   tab.press("p")
   expect is_ghost_seen_at(tab, landed(by_turns(flight_a)).attempt.flight.route[227].y / 1000 + 4)
 }
@@ -217,23 +215,19 @@ test "taking the thread as the weaver glides in saves no seals and no best" {
 
 test "a taken landing doesn't tie with an equal challenge, or replace a worse best" {
   set_time_limit(120s)
-  tab = open_with_best(flight_e)
-  tab.visit(challenge_address(flight_d))
-  wait(400ms)
+  tab = open_game(address: challenge_address(flight_d), bests: kept(flight_e))
   watch(tab, 360, whom: "the challenge")
   tab.press("t")
   tab.click("Fly on")
 
   // This is the rest of D.
-  wait(7s)
-  pull_for(tab, 1800ms)
+  pull_by_turns(tab, [420, 108])
   wait_for_report(tab)
   expect reading(tab, ".summary").starts_with(result_d)
     and reading(tab, ".verdict b") == "Practice doesn't count."
   expect reading(tab, ".standing")
     == "You took the thread, so this isn't saved. Your best: {result_e}"
-  expect tab.stored_keys(:local) == ["bests"]
-    and tab.stored(:local, "bests") == "1 {code_of(flight_e)}"
+  expect tab.stored_keys(:local) == ["bests"] and tab.stored(:local, "bests") == kept(flight_e)
   expect buttons(tab) == "Fly again | Next sky"
 }
 

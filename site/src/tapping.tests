@@ -1,5 +1,5 @@
 import test_tabs { BoundingBox, BrowserTab, css, wait }
-import ./playing { open_phone, reading }
+import ./playing { open_game, reading }
 
 with test_tabs
 
@@ -9,7 +9,7 @@ test "a tap on the sky, where a watched flight's button stood before the pause, 
   set_time_limit(120s)
   (width, height) = each((360, 640), (320, 568), (1024, 500))
   (button, then_shown) = each(("Let me try", "Take off"), ("Take the thread", "Paused"))
-  tab = open_phone("/?sky=1", "")
+  tab = open_game(address: "/?sky=1", has_touch: true)
   tab.resize(width, height)
   tab.tap("Watch the weaver")
   wait(2600ms)
@@ -60,7 +60,7 @@ test "lifting a finger does nothing to whatever has appeared under it since it w
   set_time_limit(480s)
   change =
     each(Change.resuming, Change.pausing, Change.briefing, Change.report, Change.skies, Change.help)
-  tab = open_phone("/", "")
+  tab = open_game(has_touch: true)
   tab.resize(740, 740)
   lead_up_to(tab, change)
   bring_about(tab, change)
@@ -80,7 +80,7 @@ test "lifting a finger does nothing to whatever has appeared under it since it w
 
 test "a tap on what was there works, and so do a key and a mouse after a touch that's interrupted" {
   set_time_limit(120s)
-  tab = open_phone("/", "")
+  tab = open_game(has_touch: true)
   tab.tap("Mute")
   expect tab.is_visible("Unmute")
   tab.tap("Skies")
