@@ -6,68 +6,6 @@ import ./rules/samples { flight_a, flight_b, flight_d, landed }
 
 with test_tabs
 
-fn is_in_sight(tab: BrowserTab, selector: Str, width: Int, height: Int) -> Bool {
-  tab.bounding_boxes(css(selector))
-    .all(box => 0.0 <= box.x <= F64(width) - box.width and 0.0 <= box.y <= F64(height) - box.height)
-}
-
-fn is_inside(inner: BoundingBox, outer: BoundingBox) -> Bool {
-  outer.x <= inner.x <= outer.x + outer.width - inner.width
-    and outer.y <= inner.y <= outer.y + outer.height - inner.height
-}
-
-// Whether the page fits across, with the four gauges and the gold button in sight and uncovered.
-fn shows_the_loom(tab: BrowserTab, width: Int, height: Int) -> Bool {
-  notice = tab.bounding_box(css(".notice"))
-  screen = BoundingBox { x: 0.0, y: 0.0, width: F64(width), height: F64(height) }
-  parts = tab.bounding_boxes(css(".gauges div, .pull"))
-  parts.size == 5
-    and parts.all(part => is_inside(part, screen) and not part.overlaps(notice))
-    and not tab.overflows_horizontally(css("html, .gauges div"))
-}
-
-// Whether these parts of the dialog are in sight, and neither scrolled away nor over one another.
-fn dialog_shows(tab: BrowserTab, selector: Str, width: Int, height: Int) -> Bool {
-  dialog = tab.bounding_box(css("dialog"))
-  parts = tab.bounding_boxes(css(selector))
-  is_in_sight(tab, "dialog", width, height)
-    and not tab.overflows_horizontally(css("html, dialog"))
-    and parts.all(
-      part => is_inside(part, dialog) and parts.count(other => other.overlaps(part)) == 1
-    )
-}
-
-test "each notice and dialog opens with its heading and its focused button in sight" {
-  set_time_limit(480s)
-  (width, height) = each((320, 568), (360, 640), (568, 320), (740, 360), (1024, 500))
-  tab = open_game()
-  tab.resize(width, height)
-  expect is_in_sight(tab, ".notice, .pull", width, height)
-  tab.click("Watch the weaver")
-  expect is_in_sight(tab, ".notice", width, height)
-  tab.click("Let me try")
-  tab.click("Take off")
-  for button in ["Skies", "How to fly"] {
-    tab.click(button)
-    expect is_in_sight(tab, "dialog, dialog h2, dialog :focus", width, height)
-    expect not tab.overflows_horizontally(css("dialog"))
-    tab.press("escape")
-  }
-
-  expect is_in_sight(tab, ".notice", width, height)
-  tab.click("Fly on")
-  wait_for_report(tab)
-  expect is_in_sight(tab, "dialog, dialog h2, dialog :focus", width, height)
-  expect not tab.overflows_horizontally(css("dialog"))
-}
-
-test "the toolbar fits a narrow touch screen, with the title on two lines" {
-  width = each(320, 360, 421)
-  tab = open_game(has_touch: true, size: (width, 568))
-  expect is_in_sight(tab, "header button", width, 568) and tab.bounding_box(css("h1")).height < 40.0
-  expect tab.bounding_boxes(css("header button")).all(box => box.width >= 30.0)
-}
-
 const layouts: Str = embed "../layouts.css"
 
 const screens = screens_to_try(layouts, drawn: 20)
@@ -118,13 +56,81 @@ test "the screens to try are read from the style sheet's queries" {
   expect screens.size >= 100 and screens_for_dialogs.size >= 20
 }
 
+fn screen_of(size: (Int, Int)) -> BoundingBox {
+  BoundingBox { x: 0.0, y: 0.0, width: F64(size.0), height: F64(size.1) }
+}
+
+fn resize(tab: BrowserTab, size: (Int, Int)) -> BoundingBox {
+  tab.resize(size.0, size.1)
+  screen_of(size)
+}
+
+// Whether all that the selector matches is inside this box, such as the screen.
+fn is_inside(tab: BrowserTab, selector: Str, outer: BoundingBox) -> Bool {
+  tab.bounding_boxes(css(selector)).all(inner => {
+    outer.x <= inner.x <= outer.x + outer.width - inner.width
+      and outer.y <= inner.y <= outer.y + outer.height - inner.height
+  })
+}
+
+// Whether the page fits across, with the four gauges and the gold button in sight and uncovered.
+fn shows_the_loom(tab: BrowserTab, screen: BoundingBox) -> Bool {
+  notice = tab.bounding_box(css(".notice"))
+  selector = ".gauges div, .pull"
+  parts = tab.bounding_boxes(css(selector))
+  parts.size == 5
+    and is_inside(tab, selector, screen)
+    and not parts.any(part => part.overlaps(notice))
+    and not tab.overflows_horizontally(css("html, .gauges div"))
+}
+
+// Whether these parts of the dialog are in sight, and neither scrolled away nor over one another.
+fn dialog_shows(tab: BrowserTab, selector: Str, screen: BoundingBox) -> Bool {
+  parts = tab.bounding_boxes(css(selector))
+  is_inside(tab, "dialog", screen)
+    and is_inside(tab, selector, tab.bounding_box(css("dialog")))
+    and not tab.overflows_horizontally(css("html, dialog"))
+    and parts.all(part => parts.count(other => other.overlaps(part)) == 1)
+}
+
+test "each notice and dialog opens with its heading and its focused button in sight" {
+  set_time_limit(480s)
+  tab = open_game()
+  screen = resize(tab, each(common_screens))
+  expect is_inside(tab, ".notice, .pull", screen)
+  tab.click("Watch the weaver")
+  expect is_inside(tab, ".notice", screen)
+  tab.click("Let me try")
+  tab.click("Take off")
+  for button in ["Skies", "How to fly"] {
+    tab.click(button)
+    expect is_inside(tab, "dialog, dialog h2, dialog :focus", screen)
+    expect not tab.overflows_horizontally(css("dialog"))
+    tab.press("escape")
+  }
+
+  expect is_inside(tab, ".notice", screen)
+  tab.click("Fly on")
+  wait_for_report(tab)
+  expect is_inside(tab, "dialog, dialog h2, dialog :focus", screen)
+  expect not tab.overflows_horizontally(css("dialog"))
+}
+
+test "the toolbar fits a narrow touch screen, with the title on two lines" {
+  size = (each(320, 360, 421), 568)
+  tab = open_game(has_touch: true, size: size)
+  expect is_inside(tab, "header button", screen_of(size))
+  expect tab.bounding_box(css("h1")).height < 40.0
+  expect tab.bounding_boxes(css("header button")).all(box => box.width >= 30.0)
+}
+
 test "a lesson's briefing, with its hint, leaves the gauges and the gold button clear" {
   set_time_limit(480s)
   tab = open_game(address: "/?sky={each(1, 4, 6)}", has_touch: true)
-  for (width, height) in screens {
-    tab.resize(width, height)
-    expect is_in_sight(tab, ".notice, .notice button, header button", width, height)
-    expect shows_the_loom(tab, width, height)
+  for size in screens {
+    screen = resize(tab, size)
+    expect is_inside(tab, ".notice, .notice button, header button", screen)
+    expect shows_the_loom(tab, screen)
   }
 }
 
@@ -140,9 +146,9 @@ test "the gauges' longest words fit, and leave the sky the size that it was" {
   tab.press("p")
   expect tab.texts(css(".stripe, .outlook, .left"))
     == ["1.8 rows of plain wool", "Floating isle: glide", "35.8 of 44 rows"]
-  for index, (width, height) in screens {
-    tab.resize(width, height)
-    expect is_in_sight(tab, ".notice", width, height) and shows_the_loom(tab, width, height)
+  for index, size in screens {
+    screen = resize(tab, size)
+    expect is_inside(tab, ".notice", screen) and shows_the_loom(tab, screen)
     expect tab.bounding_box(css(".sky")) == skies[index]
   }
 }
@@ -151,10 +157,10 @@ test "Skies and the help open with their heading and their focus in sight, from 
   set_time_limit(480s)
   (key, sky) = each(("s", 4), ("s", 6), ("s", 7), ("h", 1))
   tab = open_game(address: "/?sky={sky}", has_touch: true)
-  for (width, height) in screens_for_dialogs {
-    tab.resize(width, height)
+  for size in screens_for_dialogs {
+    screen = resize(tab, size)
     tab.press(key)
-    expect dialog_shows(tab, "dialog hgroup, dialog :focus", width, height)
+    expect dialog_shows(tab, "dialog hgroup, dialog :focus", screen)
     tab.press("escape")
   }
 }
@@ -168,10 +174,10 @@ test "the longest briefing, with a best and a challenge, leaves the gauges and t
   address = "/?sky={sky}&challenge={if is_usable { code } else { "nonsense" }}"
   tab = open_game(address: address, has_touch: true, bests: "{sky} {code}")
   expect tab.count(css(".best, .challenge")) == 2
-  for (width, height) in screens {
-    tab.resize(width, height)
-    expect is_in_sight(tab, ".notice, .notice button, .pull", width, height)
-    expect shows_the_loom(tab, width, height)
+  for size in screens {
+    screen = resize(tab, size)
+    expect is_inside(tab, ".notice, .notice button, .pull", screen)
+    expect shows_the_loom(tab, screen)
   }
 }
 
@@ -189,16 +195,16 @@ test "a landing's report shows its results and its link, with nothing hidden by 
     wait_for_report(tab)
   }
 
-  for (width, height) in screens_for_dialogs {
-    tab.resize(width, height)
+  for size in screens_for_dialogs {
+    screen = resize(tab, size)
 
     // The report opens afresh when the help is closed.
     tab.press("h")
     tab.press("escape")
     if is_own { tab.click("Challenge a friend") }
     wait(400ms)
-    expect dialog_shows(tab, "dialog hgroup, dialog footer", width, height)
-    expect dialog_shows(tab, "dialog footer button, #link", width, height)
+    expect dialog_shows(tab, "dialog hgroup, dialog footer", screen)
+    expect dialog_shows(tab, "dialog footer button, #link", screen)
   }
 }
 
@@ -206,11 +212,11 @@ test "a watched flight's two buttons are side by side in sight, in a banner of o
   set_time_limit(480s)
   tab = open_game(address: challenge_address(flight_d), has_touch: true)
   tab.click(each("Watch the weaver", "Watch the challenge"))
-  for (width, height) in screens {
-    tab.resize(width, height)
+  for size in screens {
+    screen = resize(tab, size)
     [first, second] = tab.bounding_boxes(css(".notice button")) else panic("there are two buttons")
-    expect is_in_sight(tab, ".notice, .notice button", width, height) and first.y == second.y
-    expect not tab.overflows_horizontally(css(".notice")) and shows_the_loom(tab, width, height)
+    expect is_inside(tab, ".notice, .notice button", screen) and first.y == second.y
+    expect not tab.overflows_horizontally(css(".notice")) and shows_the_loom(tab, screen)
     expect tab.bounding_box(css(".notice")).height < 1.5 * first.height
   }
 }
@@ -218,13 +224,13 @@ test "a watched flight's two buttons are side by side in sight, in a banner of o
 test "the list of skies fits across, and a refused number's message is in sight" {
   set_time_limit(480s)
   tab = open_game(has_touch: true, seals: [(9, 3), (999, 1)])
-  for (width, height) in screens_for_dialogs {
-    tab.resize(width, height)
+  for size in screens_for_dialogs {
+    screen = resize(tab, size)
     tab.click("Skies")
-    expect is_in_sight(tab, "dialog, dialog hgroup, dialog :focus", width, height)
+    expect is_inside(tab, "dialog, dialog hgroup, dialog :focus", screen)
     tab.press_in("Sky number", "enter")
     wait(400ms)
-    expect is_in_sight(tab, "#sky-number, #refusal", width, height)
+    expect is_inside(tab, "#sky-number, #refusal", screen)
     expect not tab.overflows_horizontally(css("dialog"))
       and not tab.overflows_horizontally(css(".wild"))
     tab.press("escape")
@@ -237,20 +243,20 @@ test "a narrow, short screen shows the gauges throughout a flight, and then the 
     each((320, 400, true), (320, 454, true), (360, 480, true), (412, 420, true), (400, 460, false))
   sky = each(1, 5)
   tab = open_game(address: "/?sky={sky}", has_touch: has_touch)
-  tab.resize(width, height)
-  expect shows_the_loom(tab, width, height)
+  screen = resize(tab, (width, height))
+  expect shows_the_loom(tab, screen)
   fly(tab, [])
   expect tab.count(css(".earned")) == 0
-  expect dialog_shows(tab, ".report h2, .report button", width, height)
+  expect dialog_shows(tab, ".report h2, .report button", screen)
 
   tab.click("Watch the weaver")
   always(
-    () => shows_the_loom(tab, width, height),
+    () => shows_the_loom(tab, screen),
     () => { wait(time_of(weave(sky).weavers_flight.ticks()) - frame) },
   )
   tab.press("t")
   tab.click("Fly on")
   wait_for_report(tab)
   expect tab.count(css(".earned")) == 3
-  expect dialog_shows(tab, ".report h2, .report button", width, height)
+  expect dialog_shows(tab, ".report h2, .report button", screen)
 }

@@ -1,7 +1,5 @@
 import test_tabs { BrowserTab, TestColor, css, wait }
-import ./playing {
-  fly, in_the_air, map_color, open_game, pull_for, reading, sky_color, wait_for_report,
-}
+import ./playing { fly, in_the_air, map_color, open_game, pull_for, reading, sky_color, wait_for_report }
 import ./rules/samples { flight_a }
 
 with test_tabs

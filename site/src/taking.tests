@@ -1,10 +1,6 @@
 import test_tabs { BrowserTab, TestColor, css, wait }
 import ./paint/dyes { dye_of }
-import ./playing {
-  challenge_address, fly_again, has_ghost, kept, map_color, open_game, outcome, pull_by_turns,
-  pull_for, reading, result_a, result_d, result_e, shows_ghost_route, sky_color, time_of,
-  wait_for_report, watch,
-}
+import ./playing { challenge_address, fly_again, has_ghost, kept, map_color, open_game, outcome, pull_by_turns, pull_for, reading, result_a, result_d, result_e, shows_ghost_route, sky_color, time_of, wait_for_report, watch }
 import ./rules/course { weave }
 import ./rules/samples { by_turns, flight_a, flight_b, flight_d, flight_e, landed }
 
