@@ -64,19 +64,6 @@ test "the report waits for a dialog that was opened just after the crash, and he
   expect tab.is_focused("Take off")
 }
 
-test "it fits a phone either way up, and a finger can pull" {
-  (width, height) = each((360, 700), (740, 360))
-  tab = in_the_air()
-  tab.resize(width, height)
-  button = tab.bounding_box(css(".pull"))
-  expect not tab.overflows_horizontally(css("html")) and button.y + button.height <= F64(height)
-  tab.finger_down(css(".pull"), 20.0, 10.0)
-  wait(1s)
-  tab.finger_up()
-  wait(1s)
-  expect reading(tab, ".left") == "21 of 24 rows"
-}
-
 test "nothing that's clicked at random breaks the page" {
   set_time_limit(120s)
   open_game().run_random_steps(40)

@@ -1,6 +1,9 @@
 import random
 import test_tabs { BoundingBox, BrowserTab, css, wait }
-import ./playing { challenge_address, fly, frame, kept, open_game, time_of, wait_for_report, watch }
+import ./playing {
+  challenge_address, fly, frame, in_the_air, kept, open_game, reading, time_of, wait_for_report,
+  watch,
+}
 import ./rules/course { weave }
 import ./rules/samples { flight_a, flight_b, flight_d, landed }
 
@@ -93,7 +96,8 @@ fn dialog_shows(tab: BrowserTab, selector: Str, screen: BoundingBox) -> Bool {
     and parts.all(part => parts.count(other => other.overlaps(part)) == 1)
 }
 
-test "each notice and dialog opens with its heading and its focused button in sight" {
+// The sweeps below are of touch screens, whose buttons are another size, so they don't cover this.
+test "with a mouse, each notice and dialog opens with its heading and its focused button in sight" {
   set_time_limit(480s)
   tab = open_game()
   screen = resize(tab, each(common_screens))
@@ -114,6 +118,19 @@ test "each notice and dialog opens with its heading and its focused button in si
   wait_for_report(tab)
   expect is_inside(tab, "dialog, dialog h2, dialog :focus", screen)
   expect not tab.overflows_horizontally(css("dialog"))
+}
+
+test "it fits a phone either way up, and a finger can pull" {
+  (width, height) = each((360, 700), (740, 360))
+  tab = in_the_air()
+  tab.resize(width, height)
+  button = tab.bounding_box(css(".pull"))
+  expect not tab.overflows_horizontally(css("html")) and button.y + button.height <= F64(height)
+  tab.finger_down(css(".pull"), 20.0, 10.0)
+  wait(1s)
+  tab.finger_up()
+  wait(1s)
+  expect reading(tab, ".left") == "21 of 24 rows"
 }
 
 test "the toolbar fits a narrow touch screen, with the title on two lines" {
@@ -206,6 +223,17 @@ test "a landing's report shows its results and its link, with nothing hidden by 
     expect dialog_shows(tab, "dialog hgroup, dialog footer", screen)
     expect dialog_shows(tab, "dialog footer button, #link", screen)
   }
+}
+
+test "on a phone that's on its side, the report shows its headline, standing, scrap and route" {
+  set_time_limit(120s)
+  does_land = each(false, true)
+  tab = open_game()
+  tab.resize(740, 360)
+  fly(tab, if does_land { flight_a } else { [] })
+  expect tab.bounding_box(css(".report h2")).y >= 0.0 and tab.is_visible("New best") == does_land
+  buttons = tab.bounding_box(css(".report footer"))
+  expect tab.bounding_boxes(css(".scrap, .route")).all(box => box.y + box.height <= buttons.y)
 }
 
 test "a watched flight's two buttons are side by side in sight, in a banner of one row" {

@@ -1,6 +1,7 @@
 import test_tabs { BrowserTab, TestColor, css, wait }
-import ./playing { fly, in_the_air, map_color, open_game, pull_for, reading, sky_color, wait_for_report }
-import ./rules/samples { flight_a }
+import ./playing {
+  fly, in_the_air, map_color, open_game, pull_for, reading, sky_color, wait_for_report,
+}
 
 with test_tabs
 
@@ -98,25 +99,6 @@ test "the map shows the glide that was flown, and not the weaver's" {
     expect is_on_route(tab, x, y)
     expect not is_on_route(tab, x, y + 20.0) and not is_on_route(tab, x, y - 20.0)
   }
-}
-
-test "on a phone that's on its side, the report shows its headline, scrap and route" {
-  tab = in_the_air()
-  tab.resize(740, 360)
-  wait_for_report(tab)
-  expect tab.bounding_box(css(".report h2")).y >= 0.0
-  buttons = tab.bounding_box(css(".report footer"))
-  expect tab.bounding_boxes(css(".scrap, .route")).all(box => box.y + box.height <= buttons.y)
-}
-
-test "a landing's report has room for them there too, and for its result" {
-  set_time_limit(120s)
-  tab = open_game()
-  tab.resize(740, 360)
-  fly(tab, flight_a)
-  expect tab.bounding_box(css(".report h2")).y >= 0.0 and tab.is_visible("New best")
-  buttons = tab.bounding_box(css(".report footer"))
-  expect tab.bounding_boxes(css(".scrap, .route")).all(box => box.y + box.height <= buttons.y)
 }
 
 test "a crash on open sand, with carpet left, gets advice about birds" {

@@ -60,10 +60,3 @@ test "an isle is drawn where its rock is" {
   expect brightness_at(tab, 829, 400) > brightness_at(tab, 817, 400) + 100
   expect brightness_at(tab, 730, 284) > brightness_at(tab, 730, 302) + 50
 }
-
-test "the briefing fits across a narrow phone" {
-  tab = open_game()
-  tab.resize(320, 568)
-  briefing = tab.bounding_box(css(".notice"))
-  expect briefing.x + briefing.width <= 320.0
-}
