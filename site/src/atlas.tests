@@ -1,5 +1,7 @@
 import test_tabs { css, wait }
-import ./playing { code_of, fly, in_the_air, open_game, pull_for, reading, result_a, wait_for_report, watch }
+import ./playing {
+  code_of, fly, in_the_air, open_game, pull_for, reading, result_a, wait_for_report, watch,
+}
 import ./rules/samples { flight_a }
 
 with test_tabs

@@ -1,5 +1,8 @@
 import test_tabs { BrowserTab, css, wait }
-import ./playing { code_of, fly, fly_again, has_ghost, kept, open_game, reading, result_a, result_b, result_c, result_e, shows_ghost_route, take_off_and_pull, wait_for_report }
+import ./playing {
+  code_of, fly, fly_again, has_ghost, kept, open_game, reading, result_a, result_b, result_c,
+  result_e, shows_ghost_route, take_off_and_pull, wait_for_report,
+}
 import ./rules/course { weave }
 import ./rules/samples { by_turns, flight_a, flight_b, flight_c, flight_d, flight_e, landed }
 

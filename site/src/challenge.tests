@@ -1,5 +1,8 @@
 import test_tabs { BrowserTab, css, wait }
-import ./playing { challenge_address, code_of, fly, fly_again, has_ghost, kept, open_game, outcome, reading, result_a, result_b, result_d, result_e, shows_ghost_route, wait_for_report }
+import ./playing {
+  challenge_address, code_of, fly, fly_again, has_ghost, kept, open_game, outcome, reading,
+  result_a, result_b, result_d, result_e, shows_ghost_route, wait_for_report,
+}
 import ./rules/samples { drumming, flight_a, flight_b, flight_d, flight_e, landed }
 
 with test_tabs

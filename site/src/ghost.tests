@@ -1,5 +1,8 @@
 import test_tabs { BrowserTab, css, wait }
-import ./playing { fly, fly_again, has_ghost, kept, map_color, open_game, reading, result_a, shows_ghost_route, sky_color, take_off_and_pull }
+import ./playing {
+  fly, fly_again, has_ghost, kept, map_color, open_game, reading, result_a, shows_ghost_route,
+  sky_color, take_off_and_pull,
+}
 import ./rules/samples { by_turns, flight_a, flight_b, flight_c, flight_d, landed }
 
 with test_tabs

@@ -1,5 +1,7 @@
 import test_tabs { BrowserTab, css, wait }
-import ./playing { fly, in_the_air, open_game, reading, result_a, store_seals, take_off_and_pull, wait_for_report }
+import ./playing {
+  fly, in_the_air, open_game, reading, result_a, store_seals, take_off_and_pull, wait_for_report,
+}
 import ./rules/samples { flight_a, flight_b }
 
 with test_tabs

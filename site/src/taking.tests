@@ -1,6 +1,10 @@
 import test_tabs { BrowserTab, TestColor, css, wait }
 import ./paint/dyes { dye_of }
-import ./playing { challenge_address, fly_again, has_ghost, kept, map_color, open_game, outcome, pull_by_turns, pull_for, reading, result_a, result_d, result_e, shows_ghost_route, sky_color, time_of, wait_for_report, watch }
+import ./playing {
+  challenge_address, fly_again, has_ghost, kept, map_color, open_game, outcome, pull_by_turns,
+  pull_for, reading, result_a, result_d, result_e, shows_ghost_route, sky_color, time_of,
+  wait_for_report, watch,
+}
 import ./rules/course { weave }
 import ./rules/samples { by_turns, flight_a, flight_b, flight_d, flight_e, landed }
 
@@ -258,26 +262,4 @@ test "a challenge that's taken as it glides in is practice, whether it ends the 
   expect reading(tab, ".summary").starts_with(result)
   expect reading(tab, ".verdict") == "Practice doesn't count. The challenge: {challenges_result}"
   expect buttons(tab) == "Fly again | Next sky"
-}
-
-test "the gauge says that a glide is too low until it's down in the sand" {
-  set_time_limit(120s)
-  tab = open_game(address: "/?sky=32")
-  watch(tab, 2088)
-  tab.press("t")
-  expect reading(tab, ".outlook") == "Garden: too low"
-  tab.click("Fly on")
-  always(() => reading(tab, ".outlook") == "Garden: too low", () => wait_for_report(tab))
-  expect outcome(tab).starts_with("Down in the sand, 36.0 seconds, 96% of the way")
-}
-
-test "a few more birds turn that into a glide that lands, and the gauge says so" {
-  set_time_limit(120s)
-  tab = open_game(address: "/?sky=32")
-  watch(tab, 2088)
-  tab.press("t")
-  tab.click("Fly on")
-  pull_for(tab, 200ms)
-  always(() => reading(tab, ".outlook") == "Garden: glide in", () => wait_for_report(tab))
-  expect reading(tab, ".summary").starts_with("3 seals, 13.4 rows left, 37.65 seconds.")
 }

@@ -1,5 +1,6 @@
-import test_tabs { BoundingBox, BrowserTab, css, wait }
-import ./playing { open_game, reading }
+// A tap or a held key mustn't press a button that it was never meant for.
+import test_tabs { BoundingBox, BrowserTab, css, role, wait }
+import ./playing { in_the_air, open_game, reading }
 
 with test_tabs
 
@@ -90,4 +91,47 @@ test "a tap on what was there works, and so do a key and a mouse after a touch t
   tab.cancel_touch()
   if each(true, false) { tab.press_in("Close", "enter") } else { tab.click("Close") }
   expect tab.is_focused("Take off")
+}
+
+test "clicking Skies while Space is held doesn't choose a sky, and so lose the flight" {
+  tab = in_the_air()
+  tab.key_down("space")
+  wait(1s)
+  tab.click("Skies")
+  tab.key_repeat("space")
+  tab.key_up("space")
+  expect tab.is_visible("Choose a sky") and reading(tab, ".left") == "21 of 24 rows"
+}
+
+// Any key brings up the tooltip of the button that has the focus.
+fn screen_without_tooltip(tab: BrowserTab) -> List<Text> {
+  tips = tab.texts(role(:tooltip))
+  tab.screen().lines().filter(line => not tips.has(line)).map(line => "{line}")
+}
+
+// Lets a key that's down repeat, and then lets it go.
+fn is_unmoved_by_held(tab: BrowserTab, key: Str) -> Bool {
+  before = screen_without_tooltip(tab)
+  tab.key_repeat(key)
+  tab.key_up(key)
+  screen_without_tooltip(tab) == before
+}
+
+test "a key that was pulling presses no button that the focus moves to" {
+  set_time_limit(120s)
+  key = each("space", "enter")
+  tab = in_the_air()
+  tab.focus("Hold to pull")
+  tab.key_down(key)
+  tab.click(each("Skies", "Pause", "Start over", "Mute", "How to fly"))
+  expect is_unmoved_by_held(tab, key)
+}
+
+test "holding Enter on a button presses it once, and not the one that comes after it" {
+  set_time_limit(120s)
+  tab = in_the_air()
+  tab.focus(each("Skies", "Pause", "Start over", "Mute"))
+  before = screen_without_tooltip(tab)
+  tab.key_down("enter")
+  expect screen_without_tooltip(tab) != before and is_unmoved_by_held(tab, "enter")
 }
