@@ -229,6 +229,10 @@ test "a taken landing doesn't tie with an equal challenge, or replace a worse be
     == "You took the thread, so this isn't saved. Your best: {result_e}"
   expect tab.stored_keys(:local) == ["bests"] and tab.stored(:local, "bests") == kept(flight_e)
   expect buttons(tab) == "Fly again | Next sky"
+
+  // The best that it gives is the one that's kept now, even if that's another tab's.
+  tab.store(:local, "bests", kept(flight_a))
+  expect reading(tab, ".standing").ends_with("Your best: {result_a}")
 }
 
 test "the weaver's landing doesn't win a challenge for whoever takes it, but their own does" {
